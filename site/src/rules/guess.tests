@@ -1,6 +1,5 @@
+import ./helpers { blue_bowl }
 import ./house { Deed, Thing }
-
-const blue_bowl = Meaning.both(:shape(:bowl), :color(:blue))
 
 fn yes(deed: Deed, thing: Thing) -> Clue {
   Clue { occasion: 0, scene: Scene { deed, thing }, applies: true }

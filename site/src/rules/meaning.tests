@@ -1,4 +1,4 @@
-const blue_bowl = Meaning.both(:shape(:bowl), :color(:blue))
+import ./helpers { blue_bowl }
 
 test "a blue bowl is a blue bowl, whatever is in it" {
   expect blue_bowl.examples().map(scene => scene.thing) == [:kibble, :fish, :buttons, :cactus]

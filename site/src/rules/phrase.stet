@@ -1,0 +1,48 @@
+// Turns what someone types into words.
+import unicode
+
+pub const max_words = 6
+pub const max_letters = 16
+
+pub type Problem = no_words | too_many_words | word_too_long
+
+pub fn Problem.advice(self) -> Text {
+  match self {
+    :no_words => "Type a word first. Any made-up word will do."
+    :too_many_words => "That's a lot for small ears. Try {max_words} words or fewer."
+    :word_too_long => "That's a mouthful. Keep each word to {max_letters} letters."
+  }
+}
+
+// A pet can't hear capitals or punctuation, so "Nom, nom!" is the same word twice.
+pub fn read_phrase(typed: Str) -> List<Text> {
+  plain = unicode.nfc(unicode.lower(typed)).replace("’", "'")
+  words: List<Text> = unicode.split_where(plain, is_gap)
+    .map(part => Text(unicode.trim_where(part, is_silent_at_ends)))
+    .filter(word => not word.is_empty())
+  if words.is_empty() { fail Problem.no_words }
+  if words.size > max_words { fail Problem.too_many_words }
+  if words.any(word => unicode.grapheme_count(word) > max_letters) { fail Problem.word_too_long }
+  words
+}
+
+fn is_gap(letter: Char) -> Bool {
+  kind = unicode.category(letter).label
+  not is_joiner(letter) and (kind.starts_with("P") or kind.starts_with("Z") or kind == "Cc")
+}
+
+fn is_joiner(letter: Char) -> Bool { letter is '\'' | '-' }
+
+fn is_silent_at_ends(letter: Char) -> Bool {
+  is_joiner(letter) or letter is '\u{200b}'..='\u{200f}' | '\u{2060}' | '\u{feff}'
+}
+
+expect read_phrase("  Nom, NOM!  ") == ["nom", "nom"]
+expect read_phrase("'zig-zag' p’tang") == ["zig-zag", "p'tang"]
+expect read_phrase("ÉCLAIR e\u{301}clair") == ["éclair", "éclair"]
+expect read_phrase("ごはん。\u{3000}🍎") == ["ごはん", "🍎"]
+expect read_phrase("?! - \u{200b}") fails Problem.no_words
+expect read_phrase("a b c d e f").size == 6
+expect read_phrase("a b c d e f g") fails Problem.too_many_words
+expect read_phrase("é".repeat(16)).size == 1
+expect read_phrase("a".repeat(17)) fails Problem.word_too_long
