@@ -25,6 +25,7 @@ pub fn has_heard(diary: [Occasion], word: Text) -> Bool {
 
 // Each word once, in the order that they were first heard. Sorting them would bring in spelling.
 pub fn vocabulary(diary: [Occasion]) -> List<Text> {
+  claim result == firsts(spoken_words(diary))
   claim every word in result { has_heard(diary, word) }
   claim every occasion in diary {
     if occasion.telling == :said {
@@ -32,11 +33,25 @@ pub fn vocabulary(diary: [Occasion]) -> List<Text> {
     }
   }
 
-  spoken = diary.filter(occasion => occasion.telling == :said).flat_map(occasion => occasion.words)
-  without_repeats(spoken)
+  without_repeats(diary.flat_map(occasion => if occasion.telling == :said {
+    occasion.words
+  } else {
+    []
+  }))
 }
 
-pub fn without_repeats(words: [Text]) -> List<Text> {
+pub spec fn spoken_words(diary: [Occasion]) -> [Text] {
+  diary.flat_map(occasion => if occasion.telling == :said { occasion.words } else { [] })
+}
+
+pub spec fn firsts(words: [Text]) -> [Text] {
+  last = words.last() else return []
+  earlier = firsts(words[..words.size - 1])
+  if earlier.has(last) { earlier } else { earlier + [last] }
+}
+
+fn without_repeats(words: [Text]) -> List<Text> {
+  claim result == firsts(words)
   claim every word in result { words.has(word) }
   claim every word in words { result.has(word) }
 
@@ -55,8 +70,16 @@ pub spec fn is_real(clue: Clue, diary: [Occasion], word: Text) -> Bool {
     and clue.applies == (occasion.telling != :no)
 }
 
+pub spec fn clues_in(diary: [Occasion], word: Text) -> [Clue] {
+  last = diary.last() else return []
+  earlier = clues_in(diary[..diary.size - 1], word)
+  if not last.words.has(word) { return earlier }
+  earlier + [Clue { occasion: diary.size - 1, scene: last.scene, applies: last.telling != :no }]
+}
+
 // Every occasion of a word is a clue to it, and nothing else is.
 pub fn clues_about(diary: [Occasion], word: Text) -> List<Clue> {
+  claim result == clues_in(diary, word)
   claim every clue in result { is_real(clue, diary, word) }
   claim every at in 0..diary.size {
     if diary[at].words.has(word) { result.any(clue => clue.occasion == at) }

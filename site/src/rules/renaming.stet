@@ -1,0 +1,100 @@
+// Renaming words, and the proof that it changes nothing that a pet learns.
+import ./diary { Occasion, clues_in, firsts, has_heard, look_up, spoken_words, vocabulary }
+
+// Gives the new spelling of some words. The others stay as they are.
+pub type Renaming = Map<Text, Text>
+
+pub fn respell(word: Text, renaming: Renaming) -> Text { renaming.get(word) else word }
+
+pub fn renamed(diary: [Occasion], renaming: Renaming) -> List<Occasion> {
+  diary.map(occasion => Occasion {
+    ..occasion,
+    words: occasion.words.map(word => respell(word, renaming)),
+  })
+}
+
+// A renaming is consistent if it never turns two of these words into one.
+pub spec fn is_consistent(renaming: Renaming, words: [Text]) -> Bool {
+  every a in words {
+    every b in words {
+      if respell(a, renaming) == respell(b, renaming) { a == b }
+    }
+  }
+}
+
+// `words` is any list that has all of the diary's words in it.
+pub spec fn covers(words: [Text], diary: [Occasion]) -> Bool {
+  every occasion in diary {
+    every word in occasion.words { words.has(word) }
+  }
+}
+
+// The renamed word has the same clues, the same guess and the same doubts.
+pub proof fn renaming_keeps_each_entry(
+  diary: [Occasion],
+  renaming: Renaming,
+  words: [Text],
+  word: Text,
+) {
+  require covers(words, diary) and is_consistent(renaming, words) and words.has(word)
+
+  spec before = look_up(diary, word)
+  spec after = look_up(renamed(diary, renaming), respell(word, renaming))
+  claim after?.clues == before?.clues and after?.tied == before?.tied
+
+  same_clues(diary, renaming, words, word)
+}
+
+// The dictionary has the same words, in the same order.
+pub proof fn renaming_keeps_the_vocabulary(diary: [Occasion], renaming: Renaming, words: [Text]) {
+  require covers(words, diary) and is_consistent(renaming, words)
+
+  claim vocabulary(renamed(diary, renaming))
+    == vocabulary(diary).map(word => respell(word, renaming))
+
+  same_words_spoken(diary, renaming)
+  same_firsts(spoken_words(diary), renaming, words)
+}
+
+proof fn same_clues(diary: [Occasion], renaming: Renaming, words: [Text], word: Text) {
+  require covers(words, diary) and is_consistent(renaming, words) and words.has(word)
+
+  claim clues_in(renamed(diary, renaming), respell(word, renaming)) == clues_in(diary, word)
+
+  if diary.size > 0 {
+    spec earlier = diary[..diary.size - 1]
+    same_clues(earlier, renaming, words, word)
+    prove renamed(diary, renaming)[..diary.size - 1] == renamed(earlier, renaming)
+  }
+}
+
+proof fn same_words_spoken(diary: [Occasion], renaming: Renaming) {
+  claim spoken_words(renamed(diary, renaming))
+    == spoken_words(diary).map(word => respell(word, renaming))
+
+  if diary.size > 0 {
+    spec earlier = diary[..diary.size - 1]
+    same_words_spoken(earlier, renaming)
+    prove renamed(diary, renaming)[..diary.size - 1] == renamed(earlier, renaming)
+    spoken_last(diary)
+    spoken_last(renamed(diary, renaming))
+  }
+}
+
+proof fn same_firsts(spoken: [Text], renaming: Renaming, words: [Text]) {
+  require is_consistent(renaming, words) and spoken.all(word => words.has(word))
+
+  claim firsts(spoken.map(word => respell(word, renaming)))
+    == firsts(spoken).map(word => respell(word, renaming))
+  claim firsts(spoken).all(word => words.has(word))
+
+  if spoken.size > 0 { same_firsts(spoken[..spoken.size - 1], renaming, words) }
+}
+
+proof fn spoken_last(diary: [Occasion]) {
+  require diary.size > 0
+
+  spec last = diary[diary.size - 1]
+  spec earlier = spoken_words(diary[..diary.size - 1])
+  claim spoken_words(diary) == if last.telling == :said { earlier + last.words } else { earlier }
+}
