@@ -1,0 +1,98 @@
+// Putting words to use: fetching what's asked for, and asking for things.
+import ./diary { Entry, Occasion, dictionary, has_heard, look_up }
+import ./house { Scene, Thing, scenes }
+
+// How many of the words fit a scene, going by the pet's guesses.
+pub fn words_fitting(entries: [Entry], scene: Scene) -> Int {
+  entries.count(entry => entry.guess().fits(scene))
+}
+
+pub fn times_shown(entries: [Entry], thing: Thing) -> Int {
+  entries.count(entry => entry.clues.any(clue => clue.scene.thing == thing))
+}
+
+// What a pet brings when it hears these words. It doesn't eat or play unless the words call for
+// that, and it likes to try a thing that it hasn't been shown, which is how its mistakes come out.
+pub fn fetch(entries: [Entry], luck: u32) -> Scene? {
+  claim (result is none) == entries.is_empty()
+  claim if result is some(brought) {
+    every scene in scenes {
+      words_fitting(entries, scene) <= words_fitting(entries, brought)
+    }
+  }
+
+  if entries.is_empty() { return none }
+  best = scenes.max_by(scene => words_fitting(entries, scene)) else panic("the house is empty")
+  most = words_fitting(entries, best)
+  fitting = scenes.filter(scene => words_fitting(entries, scene) == most)
+  fitting.min_by(
+    scene => (scene.deed != :point, times_shown(entries, scene.thing), shuffled(scene, luck))
+  )
+}
+
+// A place in an order that's different for each `luck`.
+fn shuffled(scene: Scene, luck: u32) -> u32 {
+  mixed = (luck +% u32(Int(scene.thing)) *% 0x9e3779b9) *% 0x85ebca6b
+  (mixed ^ (mixed >> 15)) *% 0xc2b2ae35
+}
+
+// What a pet would like, and the words that it asks with.
+pub data Wish { scene: Scene, words: List<Entry> }
+
+const longest_wish = 3
+
+fn is_treat(scene: Scene) -> Bool {
+  match scene.deed {
+    :point => false
+    :feed => scene.thing.is_food
+    :play => not scene.thing.is_food
+  }
+}
+
+// It's none if the pet has no word for anything that it might want.
+pub fn wish(diary: [Occasion], luck: u32) -> Wish? {
+  claim if result is some(wished) {
+    wished.words.size > 0 and every entry in wished.words {
+      has_heard(diary, entry.word)
+        and look_up(diary, entry.word) == entry
+        and entry.guess().fits(wished.scene)
+    }
+  }
+
+  entries = dictionary(diary)
+  sayable = scenes.filter(scene => is_treat(scene) and not describe(scene, entries).is_empty())
+  scene = try sayable.min_by(scene => shuffled(scene, luck))
+  Wish { scene, words: describe(scene, entries) }
+}
+
+// Picks the word that rules out the most, and then the next, for as long as that helps.
+fn describe(wanted: Scene, entries: [Entry]) -> List<Entry> {
+  claim every entry in result { entries.has(entry) and entry.guess().fits(wanted) }
+
+  usable = entries.filter(entry => entry.guess().fits(wanted))
+  var words = List<Entry>(), possible = scenes.list()
+  for _ in 0..longest_wish {
+    best = usable.min_by(entry => possible.count(scene => entry.guess().fits(scene))) else break
+    if possible.all(scene => best.guess().fits(scene)) { break }
+    possible.retain(scene => best.guess().fits(scene))
+    words.push(best)
+  }
+
+  words
+}
+
+pub type Reaction = just_right | near_enough | refused(word: Text)
+
+// A literal pet takes whatever it asked for, even if that isn't what it had in mind.
+pub fn Wish.react(self, offered: Thing) -> Reaction {
+  spec given = Scene { deed: @scene.deed, thing: offered }
+  claim (result is :refused(_)) == @words.any(entry => not entry.guess().fits(given))
+  claim if result is :refused(word) { @words.any(entry => entry.word == word) }
+
+  scene = Scene { ..@scene, thing: offered }
+  if @words.first_where(entry => not entry.guess().fits(scene)) is some(unmet) {
+    return :refused(unmet.word)
+  }
+
+  if offered == @scene.thing { :just_right } else { :near_enough }
+}
