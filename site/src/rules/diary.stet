@@ -1,7 +1,7 @@
 // A pet's diary is all that it knows. Its dictionary is worked out from that, and is never saved.
 import json { Json }
 import ./guess { Clue, best_meanings }
-import ./house { Scene }
+import ./house { Scene, Thing }
 import ./meaning { Meaning }
 
 pub type Teacher = you | parent
@@ -17,6 +17,8 @@ pub data Entry { word: Text, clues: List<Clue>, tied: List<Meaning> } where tied
 
 pub fn Entry.guess(self) -> Meaning { @tied[0] }
 pub fn Entry.is_sure(self) -> Bool { @tied.size == 1 }
+
+pub fn Entry.was_shown(self, thing: Thing) -> Bool { @clues.any(clue => clue.scene.thing == thing) }
 
 // A word that the pet has only asked about doesn't count.
 pub fn has_heard(diary: [Occasion], word: Text) -> Bool {

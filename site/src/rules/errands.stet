@@ -7,8 +7,8 @@ pub fn words_fitting(entries: [Entry], scene: Scene) -> Int {
   entries.count(entry => entry.guess().fits(scene))
 }
 
-pub fn times_shown(entries: [Entry], thing: Thing) -> Int {
-  entries.count(entry => entry.clues.any(clue => clue.scene.thing == thing))
+fn times_shown(entries: [Entry], thing: Thing) -> Int {
+  entries.count(entry => entry.was_shown(thing))
 }
 
 // What a pet brings when it hears these words. It doesn't eat or play unless the words call for
