@@ -1,0 +1,64 @@
+// The pets, which are all that's saved.
+import json { Json }
+import ./diary { Occasion, has_heard }
+import ./renaming { Renaming, renamed }
+import ./upbringing { bring_up }
+
+// `parent` is a place in the family's list.
+pub data Pet { parent: Size? = none, diary: List<Occasion> = [] }
+
+// `visiting` is the pet that's out in the house.
+pub type Family { pub readonly pets: List<Pet>, pub readonly visiting: Size }
+  claim @visiting < @pets.size
+  claim every at in 0..@pets.size {
+    if @pets[at].parent is some(parent) { parent < at }
+  }
+
+pub Family is Json
+
+pub fn Family.new() -> Family { Family { pets: [Pet {}], visiting: 0 } }
+
+pub fn Family.pet(self) -> read Pet { @pets[@visiting] }
+
+pub fn Family.visit(edit self, pet: Size) {
+  if pet < @pets.size { @visiting = pet }
+}
+
+pub fn Family.hear(edit self, occasion: Occasion) { @pets[@visiting].diary.push(occasion) }
+
+// If that was the only time a word was said, the answers about it go too. They'd otherwise lie
+// hidden, and skew the word if it were ever taught again.
+pub fn Family.forget(edit self, occasion: Int) {
+  var rest = copy @pet().diary
+  if not 0 <= occasion < rest.size { return }
+  rest.remove(occasion)
+  @pets[@visiting].diary = rest.filter(kept => kept.words.all(word => has_heard(rest, word)))
+}
+
+pub fn Family.hatch(edit self) {
+  claim @pets == old @pets + [Pet { parent: old @visiting, diary: bring_up(old @pet().diary) }]
+  claim @visiting == old @pets.size
+
+  @pets.push(Pet { parent: @visiting, diary: bring_up(@pet().diary) })
+  @visiting = @pets.size - 1
+}
+
+// Renames a word for every pet. Returns false if the new spelling is taken, since two words would
+// then become one.
+pub fn Family.rename(edit self, from: Text, to: Text) -> Bool {
+  if from != to and @pets.any(pet => pet.diary.any(occasion => occasion.words.has(to))) {
+    return false
+  }
+
+  var renaming = Renaming()
+  renaming[from] = to
+  @pets = @pets.map(pet => Pet { ..pet, diary: renamed(pet.diary, renaming) })
+  true
+}
+
+const names: List<Text> = ["Pip", "Moss", "Fig", "Tuft", "Bean", "Juno", "Wisp", "Clover"]
+
+pub fn pet_name(pet: Size) -> Text {
+  (name, round) = (names[pet % names.size], pet / names.size)
+  if round == 0 { name } else { "{name} {round + 1}" }
+}

@@ -1,0 +1,47 @@
+import ./diary { dictionary }
+import ./helpers { said, told }
+
+fn words_of(pet: Pet) -> List<Text> { dictionary(pet.diary).map(entry => entry.word) }
+
+fn with_baby() -> Family {
+  var family = Family()
+  family.hear(said("nom zib", :feed, :kibble))
+  family.hatch()
+  family
+}
+
+test "only the pet that's out hears a word" {
+  var family = with_baby()
+  family.hear(said("wug", :play, :red_ball))
+  family.visit(0)
+  family.hear(said("dax", :play, :red_ball))
+  expect family.pets.map(words_of) == [["nom", "zib", "dax"], ["nom", "zib", "wug"]]
+}
+
+test "forgetting the last use of a word forgets the answers about it" {
+  var family = Family()
+  family.hear(said("nom zib", :feed, :kibble))
+  family.hear(said("zib", :point, :blue_ball))
+  family.hear(told(:no, "nom", :point, :milk))
+  family.hear(told(:no, "zib", :point, :milk))
+  family.forget(0)
+  expect family.pet().diary == [said("zib", :point, :blue_ball), told(:no, "zib", :point, :milk)]
+}
+
+test "a word is renamed for the whole family, unless any pet has the new spelling" {
+  var family = with_baby()
+  family.hear(said("wug", :play, :red_ball))
+  family.visit(0)
+  expect not family.rename("nom", "wug")
+  expect family.rename("nom", "nom")
+  expect family.rename("nom", "yum")
+  expect family.pets.map(words_of) == [["yum", "zib"], ["yum", "zib", "wug"]]
+}
+
+test "a family reads back as it was saved, and a broken one isn't read" {
+  expect json.try_decode<Family>(json.encode(with_baby())) == with_baby()
+  expect json.try_decode<Family>(`{"pets":[],"visiting":0}`) is none
+  expect json.try_decode<Family>(`{"pets":[{"parent":0}],"visiting":0}`) is none
+}
+
+expect [0, 7, 8].map(pet => pet_name(Size(pet))) == ["Pip", "Clover", "Pip 2"]
