@@ -1,5 +1,7 @@
 import ./rules/house { Thing }
+import ./views/dictionary { Dictionary }
 import ./views/stage { Stage }
+import ./views/talk_bar { TalkBar }
 
 view Page() {
   var picked = Thing.kibble
@@ -9,6 +11,10 @@ view Page() {
       <h1>"The Very Literal Pet"</h1>
       <p>"Teach it your own words, then find out what it thinks they mean."</p>
     </header>
-    <section class="play" aria-label="Play"><Stage picked={edit @picked}/></section>
+    <section class="play" aria-label="Play">
+      <Stage picked={edit @picked}/>
+      <TalkBar picked={edit @picked}/>
+    </section>
+    <aside><Dictionary/></aside>
   </main>
 }

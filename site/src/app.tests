@@ -1,4 +1,5 @@
 import test_tabs { css, open_tab, role }
+import ./playing { guesses, teach, teach_dinner, words }
 
 with test_tabs
 
@@ -7,4 +8,51 @@ test "one thing in the house is picked at a time" {
   expect tab.count(css(".pickable")) == 24
   tab.click(role(:button, "red ball"))
   expect tab.attribute(css(".pickable[aria-pressed=true]"), "aria-label") == "red ball"
+}
+
+test "dinner seems to mean anything in a blue bowl, and the dictionary shows the leaps" {
+  tab = open_tab("/")
+  expect tab.is_visible("No words yet")
+  teach_dinner(tab)
+  expect words(tab) == ["nom"] and guesses(tab) == ["anything in a blue bowl"]
+  expect tab.count(css(".entry .picture")) == 4 and tab.count(css(".entry .leap")) == 2
+  expect tab.attribute(css(".entry .picture:nth-child(2)"), "aria-label") == "the blue bowl of fish"
+  expect tab.attribute(css(".entry .picture:nth-child(3)"), "aria-label")
+    == "the blue bowl of buttons (a leap)"
+}
+
+test "the words of a phrase come apart as they're used elsewhere" {
+  tab = open_tab("/")
+  teach(tab, "Zib, wug!", "Point", "red ball")
+  expect guesses(tab) == ["any red ball", "any red ball"]
+  teach(tab, "zib", "Point", "red bear")
+  teach(tab, "wug", "Point", "green ball")
+  expect words(tab) == ["zib", "wug"] and guesses(tab) == ["anything red", "any ball"]
+  expect tab.texts(css(".entry .badge")) == ["1 of 2 ideas", "1 of 2 ideas"]
+}
+
+test "by keyboard, the list picks a thing and Enter repeats the last verb" {
+  tab = open_tab("/")
+  teach(tab, "whee", "Play", "red ball")
+  tab.type("Thing", "milk")
+  tab.press_in("Your words", "enter")
+  expect guesses(tab) == ["playing with anything"]
+}
+
+test "a phrase that can't be used gets advice, and teaches nothing" {
+  tab = open_tab("/")
+  tab.click("Point")
+  expect tab.texts(role(:alert)) == ["Type a word first. Any made-up word will do."]
+  teach(tab, "a b c d e f g", "Point", "red ball")
+  expect tab.texts(role(:alert)) == ["That's a lot for small ears. Try 6 words or fewer."]
+  expect words(tab).is_empty()
+  tab.type("Your words", "a")
+  expect not tab.is_visible(role(:alert))
+}
+
+test "the pet remembers after a reload" {
+  tab = open_tab("/")
+  teach_dinner(tab)
+  tab.reload()
+  expect guesses(tab) == ["anything in a blue bowl"]
 }

@@ -1,0 +1,13 @@
+// The family that's saved in this browser, and what follows from it.
+import storage
+import ./rules/diary { Occasion }
+import ./rules/family { Family, pet_name }
+
+live store = storage.slot("family", Family())
+
+pub live visiting = @store.value.visiting
+pub live name = pet_name(@visiting)
+pub live occasions = @store.value.pet().diary
+pub live entries = diary.dictionary(@occasions)
+
+pub fn hear(occasion: Occasion) { @store.change(family => family.hear(occasion)) }

@@ -1,0 +1,16 @@
+// Steps and readings that the page tests share.
+import test_tabs { BrowserTab, css, role }
+
+pub fn teach(tab: BrowserTab, phrase: Str, verb: Str, thing: Str) {
+  tab.click(role(:button, thing))
+  tab.type("Your words", phrase)
+  tab.click(verb)
+}
+
+pub fn teach_dinner(tab: BrowserTab) {
+  teach(tab, "nom", "Feed", "blue bowl of kibble")
+  teach(tab, "nom", "Feed", "blue bowl of fish")
+}
+
+pub fn words(tab: BrowserTab) -> List<Text> { tab.texts(css(".entry h3")) }
+pub fn guesses(tab: BrowserTab) -> List<Text> { tab.texts(css(".entry .guess")) }

@@ -1,0 +1,20 @@
+.entries { display: grid; gap: 0.6rem; margin: 0; padding: 0; list-style: none }
+
+.entry {
+  position: relative;
+  margin: 0;
+  padding: 0.6rem 0.85rem 0.8rem;
+  border: 2px solid var(--edge);
+  border-radius: 1rem;
+  background: var(--sheet);
+}
+
+.entry header { display: flex; flex-wrap: wrap; align-items: baseline; justify-content: space-between; gap: 0 0.5rem }
+.entry h3 { margin: 0; font: italic 700 1.5rem var(--font-words); overflow-wrap: anywhere }
+.guess { margin: 0 0 0.5rem }
+.pictures { display: flex; flex-wrap: wrap; gap: 0.25rem }
+.legend { margin: 0.75rem 0.25rem 0; color: var(--muted-foreground); font-size: 0.85rem }
+
+.first-steps { padding: 1.25rem; border: 2px dashed var(--edge); border-radius: 1rem }
+.first-steps h2 { margin: 0 0 0.5rem; font: italic 700 1.4rem var(--font-words) }
+.first-steps ol { display: grid; gap: 0.5rem; margin: 0.75rem 0 0; padding-left: 1.4rem }

@@ -1,0 +1,54 @@
+// The pet's picture dictionary.
+import ../art/things { Picture }
+import ../household
+import ../rules/diary { Entry }
+import ../wording { certainty_text, meaning_text, scene_text }
+
+pub view Dictionary() {
+  if household.entries.is_empty() {
+    <FirstSteps/>
+  } else {
+    <ul class="entries">
+      for entry in household.entries key entry.word { <Card entry={entry}/> }
+    </ul>
+    <p class="legend">
+      "A dashed picture is a leap: {household.name} has never heard the word used for it."
+    </p>
+  }
+}
+
+view FirstSteps() {
+  <div class="first-steps">
+    <h2>"No words yet"</h2>
+    <p>"Every word that {household.name} picks up will be drawn here. Try a word for dinner:"</p>
+    <ol>
+      <li>"Make one up, such as " <i>"nom"</i> ", and press " <b>"Feed"</b> "."</li>
+      <li>"Pick the bowl of fish, and " <b>"Feed"</b> " again."</li>
+    </ol>
+  </div>
+}
+
+view Card(entry: Entry) {
+  <li class="entry">
+    <header>
+      <h3>{entry.word}</h3>
+      <span class="badge" class.success={entry.is_sure()}>{certainty_text(entry)}</span>
+    </header>
+    <p class="guess">{meaning_text(entry.guess())}</p>
+    <Pictures entry={entry}/>
+  </li>
+}
+
+// Everything that the pet thinks a word covers.
+pub view Pictures(entry: Entry) {
+  <div class="pictures">
+    for scene in entry.guess().examples() key scene.thing {
+      is_leap = not entry.clues.any(clue => clue.applies and clue.scene.thing == scene.thing)
+      <Picture
+        scene={scene}
+        label="{scene_text(scene)}{if is_leap { " (a leap)" } else { "" }}"
+        is_leap={is_leap}
+      />
+    }
+  </div>
+}

@@ -1,0 +1,97 @@
+// Where the person types a phrase, and chooses what to do while saying it.
+import icons { Icon }
+import ../household
+import ../rules/diary { Occasion }
+import ../rules/house { Deed, Room, Scene, Thing }
+import ../rules/phrase { read_phrase }
+
+table Verb | label: Str {
+  point    | "Point"
+  feed     | "Feed"
+  play     | "Play"
+}
+
+pub view TalkBar(edit picked: Thing) {
+  var typed = ""
+  var problem: Text? = none
+
+  // Enter does again whatever was done last.
+  var last_verb = Verb.feed
+
+  fn speak(verb: Verb) {
+    @last_verb = verb
+    words = read_phrase(@typed) catch mistake {
+      @problem = mistake.advice()
+      return Window.focus("phrase")
+    }
+
+    @problem = none
+    deed: Deed = match verb {
+      :point => :point
+      :feed => :feed
+      :play => :play
+    }
+
+    household.hear(Occasion {
+      teacher: :you,
+      telling: :said,
+      scene: Scene { deed, thing: @picked },
+      words,
+    })
+  }
+
+  fn clear() {
+    @typed = ""
+    Window.focus("phrase")
+  }
+
+  <form class="talk-bar" on.submit={speak(@last_verb)}>
+    <div class="phrase">
+      <input
+        id="phrase"
+        aria-label="Your words"
+        placeholder="Make up a word…"
+        autocomplete="off"
+        autocapitalize="none"
+        spellcheck="false"
+        aria-invalid={@problem is not none}
+        value={edit @typed}
+        on.input={@problem = none}
+      />
+      if not @typed.is_empty() {
+        <button type="button" class="ghost icon small" aria-label="Clear" on.click={clear()}>
+          <Icon name={icons.x}/>
+        </button>
+      }
+    </div>
+    <ThingList picked={edit @picked}/>
+    <div class="verbs">
+      for verb in Verb.all {
+        <button type="button" class.primary={verb == @last_verb} on.click={speak(verb)}>
+          <VerbIcon verb={verb}/>{verb.label}
+        </button>
+      }
+    </div>
+    if @problem is some(advice) { <p class="danger" role="alert">{advice}</p> }
+  </form>
+}
+
+view VerbIcon(verb: Verb) {
+  match verb {
+    :point => <Icon name={icons.pointer}/>
+    :feed => <Icon name={icons.utensils}/>
+    :play => <Icon name={icons.star}/>
+  }
+}
+
+view ThingList(edit picked: Thing) {
+  <select aria-label="Thing" value={edit @picked}>
+    for room in Room.all {
+      <optgroup label={room.label}>
+        for thing in Thing.all.filter(thing => thing.room == room) {
+          <option value={thing.name}>{thing.label}</option>
+        }
+      </optgroup>
+    }
+  </select>
+}

@@ -1,0 +1,50 @@
+// Puts meanings and occasions into English, for the person. The pet never sees any of it.
+import ./rules/diary { Entry }
+import ./rules/house { Scene, Shape }
+import ./rules/meaning { Cue, Meaning }
+
+pub fn quoted(words: [Text]) -> Text { "“{words.join(" ")}”" }
+
+pub fn scene_text(scene: Scene) -> Text {
+  match scene.deed {
+    :point => "the {scene.thing.label}"
+    :feed => "eating the {scene.thing.label}"
+    :play => "playing with the {scene.thing.label}"
+  }
+}
+
+pub fn meaning_text(meaning: Meaning) -> Text {
+  if meaning == :anything { return "anything at all" }
+  if meaning is :one(:only(thing)) { return "only the {thing.label}" }
+
+  var deed = "", place = "", shape: Shape? = none, adjectives = List<Text>()
+  for cue in meaning.cues() {
+    match cue {
+      :eating => deed = "eating "
+      :playing => deed = "playing with "
+      :room(room) => place = " from the {room.label}"
+      :shape(named) => shape = named
+      :color(color) => adjectives.push(color.name)
+      :bulk(bulk) => adjectives.insert(0, bulk.name)
+      :spotty => adjectives.insert(0, "spotty")
+      :food | :only(_) => {}
+    }
+  }
+
+  "{deed}{noun_text(adjectives, shape, meaning.cues().has(:food))}{place}"
+}
+
+fn noun_text(adjectives: [Text], shape: Shape?, is_food: Bool) -> Text {
+  before = adjectives.map(adjective => "{adjective} ").join("")
+  match shape {
+    some(:bowl | :cup) =>
+      "{if is_food { "any food" } else { "anything" }} in a {before}{shape?.name else ""}"
+    some(other) => "any {before}{other.name}"
+    none if is_food => "any {before}food"
+    none => "anything {adjectives.join(" and ")}".trim()
+  }
+}
+
+pub fn certainty_text(entry: Entry) -> Text {
+  if entry.is_sure() { "Sure" } else { "1 of {entry.tied.size} ideas" }
+}
