@@ -1,4 +1,5 @@
 import ./rules/house { Thing }
+import ./views/conversation { Conversation }
 import ./views/dictionary { Dictionary }
 import ./views/stage { Stage }
 import ./views/talk_bar { TalkBar }
@@ -13,6 +14,7 @@ view Page() {
     </header>
     <section class="play" aria-label="Play">
       <Stage picked={edit @picked}/>
+      <Conversation/>
       <TalkBar picked={edit @picked}/>
     </section>
     <aside><Dictionary/></aside>

@@ -1,5 +1,5 @@
-import test_tabs { css, open_tab, role }
-import ./playing { guesses, teach, teach_dinner, words }
+import test_tabs { css, open_tab, role, wait }
+import ./playing { caption, guesses, held, teach, teach_dinner, words }
 
 with test_tabs
 
@@ -55,4 +55,26 @@ test "the pet remembers after a reload" {
   teach_dinner(tab)
   tab.reload()
   expect guesses(tab) == ["anything in a blue bowl"]
+}
+
+test "the pet flies over and eats, and the caption follows its thinking" {
+  tab = open_tab("/")
+  expect caption(tab).starts_with("This is Pip, who knows no words at all.")
+  teach(tab, "nom", "Feed", "blue bowl of kibble")
+  expect caption(tab) == "A new word! Pip supposes that “nom” means anything in a blue bowl."
+  wait(1s)
+  expect held(tab) == "kibble" and tab.texts(css(".heard")) == ["nom"]
+  teach(tab, "nom", "Feed", "blue bowl of fish")
+  expect caption(tab) == "Pip still thinks that “nom” means anything in a blue bowl."
+  teach(tab, "nom", "Feed", "red apple")
+  expect caption(tab) == "Oh! Now Pip thinks that “nom” means eating any food."
+}
+
+test "two tabs teach the same pet, and neither loses a lesson" {
+  (first, second) = (open_tab("/"), open_tab("/"))
+  teach(first, "nom", "Feed", "blue bowl of kibble")
+  teach(second, "wug", "Point", "red ball")
+  teach(first, "zib", "Point", "red duck")
+  expect words(first) == ["nom", "wug", "zib"] and words(second) == words(first)
+  expect caption(second) == "Pip is pleased to see you, and knows 3 words."
 }

@@ -3,7 +3,10 @@ import storage
 import ./rules/diary { Occasion }
 import ./rules/family { Family, pet_name }
 
-live store = storage.slot("family", Family())
+// Counts the changes that other tabs have made.
+pub var outside_changes = 0
+
+live store = storage.slot("family", Family(), on.outside_change: @outside_changes += 1)
 
 pub live visiting = @store.value.visiting
 pub live name = pet_name(@visiting)

@@ -14,3 +14,10 @@ pub fn teach_dinner(tab: BrowserTab) {
 
 pub fn words(tab: BrowserTab) -> List<Text> { tab.texts(css(".entry h3")) }
 pub fn guesses(tab: BrowserTab) -> List<Text> { tab.texts(css(".entry .guess")) }
+pub fn caption(tab: BrowserTab) -> Text { tab.texts(css(".caption")).join("") }
+
+// The thing that the pet is holding, by its name in the code.
+pub fn held(tab: BrowserTab) -> Text? {
+  if tab.count(css(".held")) == 0 { return none }
+  tab.attribute(css(".held"), "data-thing")
+}

@@ -1,4 +1,5 @@
-.stage { display: block; width: 100%; user-select: none }
+.stage { position: relative; container-type: inline-size; user-select: none }
+.stage > svg { display: block; width: 100% }
 
 .pickable { cursor: pointer; outline: none }
 .halo { fill: transparent; stroke-width: 3.5; stroke-linecap: round; transition: fill 0.15s }
@@ -6,3 +7,45 @@
 .pickable[aria-pressed="true"] .halo { fill: #ffffffd0; stroke: #8b4fd1; stroke-dasharray: 9 8 }
 .lift { transition: translate 0.15s, opacity 0.2s }
 .pickable:hover .lift { translate: 0 -4px }
+.taken { opacity: 0.15 }
+
+.pet, .bubble { pointer-events: none }
+.held { translate: 0 -82px }
+.held-eat { translate: -34px 4px; rotate: 14deg }
+
+.bubble {
+  position: absolute;
+  width: max-content;
+  min-width: 2.5em;
+  max-width: 42%;
+  margin: 0;
+  padding: 0.15em 0.7em 0.2em;
+  border: 2px solid var(--ink);
+  border-radius: 0.9em;
+  color: var(--ink);
+  background: white;
+  font: italic 700 max(0.9rem, 3cqi) / 1.25 var(--font-words);
+  text-align: center;
+  overflow-wrap: anywhere;
+}
+
+.heard { color: white; background: var(--ink) }
+
+.tail {
+  position: absolute;
+  bottom: -0.3em;
+  width: 0.55em;
+  height: 0.55em;
+  background: inherit;
+  translate: -50% 0;
+  rotate: 45deg;
+}
+
+@media (prefers-reduced-motion: no-preference) {
+  .pet { transition: translate 0.6s ease-in-out, scale 0.6s }
+  .held-play { animation: toss 0.26s ease-out infinite alternate }
+  .bubble { animation: pop 0.2s ease-out }
+}
+
+@keyframes toss { to { translate: 0 -116px; rotate: 10deg } }
+@keyframes pop { from { scale: 0.6; opacity: 0 } }

@@ -1,17 +1,65 @@
 // The picture of the house, with the pet in it.
+import ../acting { Pose }
 import ../art/creature { Creature }
 import ../art/rooms { Scenery, spot }
 import ../art/things { Drawing }
+import ../household
+import ../play
 import ../rules/house { Thing }
 
+const rug = (480, 656)
+
 pub view Stage(edit picked: Thing) {
-  <svg class="stage" viewBox="0 0 {rooms.width} {rooms.height}" role="group" aria-label="The house">
-    <Scenery/>
-    for thing in Thing.all {
-      <Pickable thing={thing} is_picked={thing == @picked} on.pick={@picked = thing}/>
+  <div class="stage">
+    <svg viewBox="0 0 {rooms.width} {rooms.height}" role="group" aria-label="The house">
+      <Scenery/>
+      for thing in Thing.all {
+        <Pickable thing={thing} is_picked={thing == @picked} on.pick={@picked = thing}/>
+      }
+      <Pet pose={play.pose}/>
+    </svg>
+    if play.pose.beside is some(thing) and not play.pose.hears.is_empty() {
+      <Heard words={play.pose.hears} thing={thing}/>
     }
-    <g transform="translate(480 656)"><Creature number={0}/></g>
-  </svg>
+  </div>
+}
+
+// The pet stands on the side of a thing that's nearer to its rug.
+fn standing_place(beside: Thing?) -> (Int, Int) {
+  (x, y) = spot(beside else return rug)
+  (if x < rug.0 { x + 78 } else { x - 78 }, y)
+}
+
+view Pet(pose: Pose) {
+  live place = standing_place(pose.beside)
+
+  <g class="pet" style.translate="{@place.0}px {@place.1}px">
+    <Creature
+      number={household.visiting}
+      antic={pose.antic}
+      has_arms_up={pose.holding is not none and pose.antic != :eat}
+    />
+    if pose.holding is some(thing) {
+      <g class="held held-{pose.antic.name}" data-thing={thing.name}><Drawing thing={thing}/></g>
+    }
+  </g>
+}
+
+// Bubbles are HTML, so that a long phrase wraps, and can still be read on a phone. Shifting one by
+// the same share of its own width as of the stage's keeps it inside.
+view Heard(words: Str, thing: Thing) {
+  live across = spot(thing).0 * 100 / rooms.width
+  live down = (spot(thing).1 - 96) * 100 / rooms.height
+
+  <p
+    class="bubble heard"
+    style.left="{@across}%"
+    style.top="{@down}%"
+    style.translate="{-@across}% -100%"
+  >
+    <span class="tail" style.left="{@across.clamp(15, 85)}%"></span>
+    {words}
+  </p>
 }
 
 // These are left out of the tab order, since the list under the house does the same job by
@@ -28,6 +76,6 @@ view Pickable(thing: Thing, is_picked: Bool, on.pick) {
     on.click={on.pick()}
   >
     <circle class="halo" cy="-26" r="42"/>
-    <g class="lift"><Drawing thing={thing}/></g>
+    <g class="lift" class.taken={play.pose.holding == thing}><Drawing thing={thing}/></g>
   </g>
 }

@@ -1,7 +1,6 @@
 // Where the person types a phrase, and chooses what to do while saying it.
 import icons { Icon }
-import ../household
-import ../rules/diary { Occasion }
+import ../play
 import ../rules/house { Deed, Room, Scene, Thing }
 import ../rules/phrase { read_phrase }
 
@@ -32,12 +31,7 @@ pub view TalkBar(edit picked: Thing) {
       :play => :play
     }
 
-    household.hear(Occasion {
-      teacher: :you,
-      telling: :said,
-      scene: Scene { deed, thing: @picked },
-      words,
-    })
+    play.teach(Scene { deed, thing: @picked }, words)
   }
 
   fn clear() {

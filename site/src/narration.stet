@@ -1,0 +1,32 @@
+// The sentences under the house, which say what has just happened.
+import ./rules/diary { Entry }
+import ./wording { meaning_text, quoted }
+
+pub fn greeting(name: Str, word_count: Int) -> Text {
+  if word_count == 0 {
+    return "This is {name}, who knows no words at all. Pick something in the house, make up a word, and point, feed or play."
+  }
+
+  "{name} is pleased to see you, and knows {word_count.with_noun("word", "words")}."
+}
+
+// Reports on the first of the words whose guess has changed, or else on the first that's known.
+pub fn progress(name: Str, words: [Text], before: [Entry], after: [Entry]) -> Text {
+  used = words.filter_map(word => entry_for(word, after))
+  changed = used.first_where(entry => entry_for(entry.word, before)?.guess() != entry.guess())
+  entry = (changed else used.first()) else return "{name} blinks."
+  (word, guess) = (quoted([entry.word]), meaning_text(entry.guess()))
+
+  earlier = entry_for(entry.word, before)
+    else return "A new word! {name} supposes that {word} means {guess}."
+  if entry.is_sure() and not earlier.is_sure() {
+    return "Aha! {name} is now sure that {word} means {guess}."
+  }
+
+  if earlier.guess() != entry.guess() { return "Oh! Now {name} thinks that {word} means {guess}." }
+  "{name} still thinks that {word} means {guess}."
+}
+
+fn entry_for(word: Text, entries: [Entry]) -> Entry? {
+  entries.first_where(entry => entry.word == word)
+}
