@@ -1,5 +1,6 @@
 // What the pet acts out. This is only for show: whatever it learns is saved before it moves.
 import ./art/creature { Antic }
+import ./prompt { Prompt }
 import ./rules/house { Deed, Scene, Thing }
 
 // The pet is on its rug unless it's `beside` something. `hears` is said at that thing.
@@ -8,6 +9,7 @@ pub data Pose {
   beside: Thing? = none,
   holding: Thing? = none,
   hears: Text = "",
+  says: Text = "",
 }
 
 pub data Beat { pose: Pose, lasts: Duration }
@@ -15,7 +17,7 @@ pub data Beat { pose: Pose, lasts: Duration }
 // This is how long the pet's transition takes in stage.css.
 const flight_time = 600ms
 
-pub fn flight(pose: Pose) -> Beat {
+fn flight(pose: Pose) -> Beat {
   Beat { pose: Pose { ..pose, antic: :fly }, lasts: flight_time }
 }
 
@@ -32,4 +34,32 @@ pub fn lesson(scene: Scene, words: [Text]) -> List<Beat> {
     flight(arriving),
     Beat { pose: Pose { ..arriving, antic: antic_for(scene.deed), holding }, lasts: 1.4s },
   ]
+}
+
+pub fn cheer(words: [Text]) -> List<Beat> {
+  [Beat { pose: Pose { antic: :cheer, says: "{words.join(" ")}!" }, lasts: 1.6s }]
+}
+
+// How the pet gets ready to wait for an answer.
+pub fn lead_in(prompt: Prompt) -> List<Beat> {
+  match prompt {
+    :nothing => [flight(Pose {})]
+    :question(_, asked) => bring(asked.scene.thing)
+  }
+}
+
+fn bring(thing: Thing) -> List<Beat> {
+  [flight(Pose { beside: thing }), flight(Pose { holding: thing })]
+}
+
+pub fn waiting_pose(prompt: Prompt) -> Pose {
+  match prompt {
+    :nothing => Pose {}
+    :question(word, asked) => showing(asked.scene, "{word}?")
+  }
+}
+
+fn showing(scene: Scene, says: Text) -> Pose {
+  antic = if scene.deed == :point { Antic.wonder } else { antic_for(scene.deed) }
+  Pose { antic, holding: scene.thing, says }
 }

@@ -13,8 +13,8 @@ pub fn greeting(name: Str, word_count: Int) -> Text {
 // Reports on the first of the words whose guess has changed, or else on the first that's known.
 pub fn progress(name: Str, words: [Text], before: [Entry], after: [Entry]) -> Text {
   used = words.filter_map(word => entry_for(word, after))
-  changed = used.first_where(entry => entry_for(entry.word, before)?.guess() != entry.guess())
-  entry = (changed else used.first()) else return "{name} blinks."
+  changed = used.find_where(entry => entry_for(entry.word, before)?.guess() != entry.guess())
+  entry = used.get(changed else 0) else return "{name} blinks."
   (word, guess) = (quoted([entry.word]), meaning_text(entry.guess()))
 
   earlier = entry_for(entry.word, before)

@@ -1,5 +1,5 @@
 // Steps and readings that the page tests share.
-import test_tabs { BrowserTab, css, role }
+import test_tabs { BrowserTab, css, role, wait }
 
 pub fn teach(tab: BrowserTab, phrase: Str, verb: Str, thing: Str) {
   tab.click(role(:button, thing))
@@ -21,3 +21,11 @@ pub fn held(tab: BrowserTab) -> Text? {
   if tab.count(css(".held")) == 0 { return none }
   tab.attribute(css(".held"), "data-thing")
 }
+
+// Waits for the pet to finish moving, and reads what it's asking.
+pub fn question(tab: BrowserTab) -> Text {
+  wait(5s)
+  tab.texts(css(".question")).join("")
+}
+
+pub fn pet_says(tab: BrowserTab) -> Text { tab.texts(css(".said")).join("") }

@@ -13,6 +13,14 @@ pub fn scene_text(scene: Scene) -> Text {
   }
 }
 
+pub fn doing_text(scene: Scene) -> Text {
+  match scene.deed {
+    :point => "holds up the {scene.thing.label}"
+    :feed => "nibbles the {scene.thing.label}"
+    :play => "plays with the {scene.thing.label}"
+  }
+}
+
 pub fn meaning_text(meaning: Meaning) -> Text {
   if meaning == :anything { return "anything at all" }
   if meaning is :one(:only(thing)) { return "only the {thing.label}" }

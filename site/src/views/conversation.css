@@ -13,3 +13,14 @@
 
 p { margin: 0 }
 .caption { flex: 1 1 12rem; font-size: 1.05rem; overflow-wrap: anywhere }
+
+.prompt { flex: 1 1 12rem; overflow-wrap: anywhere }
+.prompt b { font: italic 700 1.2em / 1 var(--font-words) }
+.hint { margin-top: 0.15rem; color: var(--muted-foreground); font-size: 0.85rem }
+.hint em { color: var(--foreground); font-style: normal }
+
+.answers { display: flex; gap: 0.35rem; margin-left: auto }
+.yes, .no { min-width: 3.75rem; color: var(--ink); font-weight: 700 }
+.yes { background: #a9e6b0 }
+.no { background: #ffc4bd }
+.yes:hover, .no:hover { filter: brightness(0.95) }

@@ -30,6 +30,7 @@
 }
 
 .heard { color: white; background: var(--ink) }
+.said { bottom: 5.5%; left: 56%; border-bottom-left-radius: 0.1em }
 
 .tail {
   position: absolute;

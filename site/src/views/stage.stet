@@ -21,6 +21,9 @@ pub view Stage(edit picked: Thing) {
     if play.pose.beside is some(thing) and not play.pose.hears.is_empty() {
       <Heard words={play.pose.hears} thing={thing}/>
     }
+    if not play.pose.says.is_empty() {
+      <p class="bubble said" key={play.pose.says}>{play.pose.says}</p>
+    }
   </div>
 }
 
@@ -73,7 +76,9 @@ view Pickable(thing: Thing, is_picked: Bool, on.pick) {
     aria-label={thing.label}
     aria-pressed={is_picked}
     transform="translate({@place.0} {@place.1})"
+    tabindex="-1"
     on.click={on.pick()}
+    on.keydown.enter={on.pick()}
   >
     <circle class="halo" cy="-26" r="42"/>
     <g class="lift" class.taken={play.pose.holding == thing}><Drawing thing={thing}/></g>

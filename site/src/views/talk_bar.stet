@@ -31,7 +31,7 @@ pub view TalkBar(edit picked: Thing) {
       :play => :play
     }
 
-    play.teach(Scene { deed, thing: @picked }, words)
+    play.give_lesson(Scene { deed, thing: @picked }, words)
   }
 
   fn clear() {

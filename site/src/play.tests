@@ -1,0 +1,69 @@
+import test_tabs { BrowserTab, css, open_tab, wait }
+import ./playing { caption, guesses, held, pet_says, question, teach, teach_dinner }
+
+with test_tabs
+
+// Leaves "wug" tied between any ball and anything at all.
+fn teach_ball(tab: BrowserTab) {
+  teach(tab, "wug", "Point", "red ball")
+  teach(tab, "wug", "Point", "green ball")
+}
+
+test "torn between two meanings, the pet holds up a thing that only one of them fits" {
+  tab = open_tab("/")
+  teach_ball(tab)
+  expect question(tab) == "Pip holds up the blue bowl of kibble. Is this “wug”?"
+  expect tab.texts(css(".hint em")) == ["anything at all", "any ball"]
+  expect held(tab) == "kibble" and pet_says(tab) == "wug?"
+
+  tab.click("No")
+  expect caption(tab) == "Aha! Pip is now sure that “wug” means any ball."
+  expect question(tab) == "" and held(tab) is none
+  expect tab.texts(css(".entry .badge")) == ["Sure"]
+}
+
+test "a yes leaves the other meaning standing" {
+  tab = open_tab("/")
+  teach_ball(tab)
+  wait(5s)
+  tab.click("Yes")
+  expect guesses(tab) == ["anything at all"]
+}
+
+test "answering its questions clears up the business of the blue bowls" {
+  tab = open_tab("/")
+  teach_dinner(tab)
+  while question(tab) != "" {
+    tab.click(if question(tab).contains("nibbles") { "Yes" } else { "No" })
+  }
+
+  expect guesses(tab) == ["eating anything"]
+}
+
+test "the newest word is asked about first, and then the ones that were left" {
+  tab = open_tab("/")
+  teach(tab, "nom", "Feed", "blue bowl of kibble")
+  teach_ball(tab)
+  expect question(tab).ends_with("“wug”?")
+  tab.click("No")
+  expect question(tab).ends_with("“nom”?")
+}
+
+test "a question that's put off teaches nothing, and comes back after a reload" {
+  tab = open_tab("/")
+  teach_ball(tab)
+  asked = question(tab)
+  tab.click("Later")
+  expect question(tab) == "" and tab.texts(css(".entry .badge")) == ["1 of 2 ideas"]
+  tab.reload()
+  expect question(tab) == asked
+}
+
+test "a question goes when a lesson or another tab settles it" {
+  (first, second) = (open_tab("/"), open_tab("/"))
+  teach_ball(first)
+  expect question(first) != "" and question(second) == question(first)
+  teach(second, "wug", "Point", "red boot")
+  expect not first.is_visible("Yes") and not second.is_visible("Yes")
+  expect question(first) == "" and question(second) == ""
+}
