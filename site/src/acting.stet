@@ -3,7 +3,7 @@ import ./art/creature { Antic }
 import ./prompt { Prompt }
 import ./rules/house { Deed, Scene, Thing }
 
-// The pet is on its rug unless it's `beside` something. `hears` is said at that thing.
+// The pet is on its rug unless it's `beside` something. `hears` is what it's being told.
 pub data Pose {
   antic: Antic = :rest,
   beside: Thing? = none,
@@ -40,11 +40,19 @@ pub fn cheer(words: [Text]) -> List<Beat> {
   [Beat { pose: Pose { antic: :cheer, says: "{words.join(" ")}!" }, lasts: 1.6s }]
 }
 
+// It doesn't repeat what it hears, since it may not have been taught those words.
+pub fn listen(words: [Text], understands: Bool) -> List<Beat> {
+  pose = Pose { antic: if understands { :look } else { :wonder }, hears: words.join(" ") }
+  [Beat { pose, lasts: if understands { 800ms } else { 2s } }]
+}
+
 // How the pet gets ready to wait for an answer.
 pub fn lead_in(prompt: Prompt) -> List<Beat> {
   match prompt {
     :nothing => [flight(Pose {})]
     :question(_, asked) => bring(asked.scene.thing)
+    :fetched(scene, _) => bring(scene.thing)
+    :which_word(scene, _, _) => [Beat { pose: showing(scene, ""), lasts: 800ms }]
   }
 }
 
@@ -56,6 +64,8 @@ pub fn waiting_pose(prompt: Prompt) -> Pose {
   match prompt {
     :nothing => Pose {}
     :question(word, asked) => showing(asked.scene, "{word}?")
+    :fetched(scene, words) => showing(scene, "{words.join(" ")}!")
+    :which_word(scene, word, _) => showing(scene, "{word}?")
   }
 }
 

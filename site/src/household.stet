@@ -1,6 +1,6 @@
 // The family that's saved in this browser, and what follows from it.
 import storage
-import ./rules/diary { Occasion }
+import ./rules/diary { Entry, Occasion, without_repeats }
 import ./rules/family { Family, pet_name }
 
 // Counts the changes that other tabs have made.
@@ -12,5 +12,10 @@ pub live visiting = @store.value.visiting
 pub live name = pet_name(@visiting)
 pub live occasions = @store.value.pet().diary
 pub live entries = diary.dictionary(@occasions)
+
+// The entries for those of the words that the pet knows.
+pub fn known(words: [Text]) -> List<Entry> {
+  without_repeats(words).filter_map(word => diary.look_up(@occasions, word))
+}
 
 pub fn hear(occasion: Occasion) { @store.change(family => family.hear(occasion)) }

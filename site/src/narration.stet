@@ -27,6 +27,15 @@ pub fn progress(name: Str, words: [Text], before: [Entry], after: [Entry]) -> Te
   "{name} still thinks that {word} means {guess}."
 }
 
+pub fn setting_off(name: Str, unknown: [Text]) -> Text {
+  if unknown.is_empty() { return "{name} is off like a shot." }
+  "{name} has never heard {quoted(unknown)}, but has a go with the rest."
+}
+
+pub fn baffled(name: Str, words: [Text]) -> Text {
+  "{name} hasn't been taught {quoted(words)}. Point, feed or play while you say it."
+}
+
 fn entry_for(word: Text, entries: [Entry]) -> Entry? {
   entries.first_where(entry => entry.word == word)
 }

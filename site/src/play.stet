@@ -2,8 +2,9 @@
 import ./acting { Beat, Pose }
 import ./household
 import ./narration
-import ./prompt { Prompt, next_question }
+import ./prompt { Prompt, next_question, word_by_word }
 import ./rules/diary { Occasion, Telling }
+import ./rules/errands
 import ./rules/house { Scene }
 
 pub var pose = Pose {}
@@ -49,16 +50,42 @@ pub fn give_lesson(scene: Scene, words: List<Text>) {
   perform(progress, acting.lesson(scene, words), next_question(household.entries, words))
 }
 
-pub fn answer(is_yes: Bool) {
-  match copy @prompt {
-    :question(word, asked) => answer_about(asked.scene, [word], is_yes)
-    :nothing => {}
+pub fn send_fetching(words: List<Text>) {
+  entries = household.known(words)
+  understood = entries.map(entry => entry.word)
+  listening = acting.listen(words, not entries.is_empty())
+  if errands.fetch(entries, luck()) is some(scene) {
+    unknown = words.filter(word => not understood.has(word))
+    perform(narration.setting_off(household.name, unknown), listening, :fetched(scene, understood))
+  } else {
+    perform(narration.baffled(household.name, words), listening, :nothing)
   }
 }
 
-fn answer_about(scene: Scene, words: List<Text>, is_yes: Bool) {
+fn luck() -> u32 { u32(Random.below(1 << 32)) }
+
+pub fn answer(is_yes: Bool) {
+  match copy @prompt {
+    :nothing => {}
+    :question(word, asked) => take_answer(asked.scene, [word], is_yes)
+    :fetched(scene, words) if is_yes or words.size == 1 => take_answer(scene, words, is_yes)
+    :fetched(scene, words) => {
+      perform(
+        "{household.name} wonders which word it got wrong.",
+        [],
+        word_by_word(scene, words) else :nothing,
+      )
+    }
+    :which_word(scene, word, later) =>
+      take_answer(scene, [word], is_yes, word_by_word(scene, later))
+  }
+}
+
+fn take_answer(scene: Scene, words: List<Text>, is_yes: Bool, follow_up: Prompt? = none) {
   progress = tell(if is_yes { :yes } else { :no }, scene, words)
-  is_settled = household.entries.all(entry => entry.is_sure() or not words.has(entry.word))
+  if follow_up is some(next) { return perform(progress, [], next) }
+
+  is_settled = household.known(words).all(entry => entry.is_sure())
   beats: List<Beat> = if is_settled { acting.cheer(words) } else { [] }
   perform(progress, beats, next_question(household.entries, words))
 }

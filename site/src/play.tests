@@ -1,5 +1,5 @@
 import test_tabs { BrowserTab, css, open_tab, wait }
-import ./playing { caption, guesses, held, pet_says, question, teach, teach_dinner }
+import ./playing { caption, guesses, held, pet_says, question, teach, teach_dinner, words }
 
 with test_tabs
 
@@ -66,4 +66,65 @@ test "a question goes when a lesson or another tab settles it" {
   teach(second, "wug", "Point", "red boot")
   expect not first.is_visible("Yes") and not second.is_visible("Yes")
   expect question(first) == "" and question(second) == ""
+}
+
+fn fetch(tab: BrowserTab, phrase: Str) {
+  tab.type("Your words", phrase)
+  tab.click("Fetch it")
+}
+
+fn teach_red_and_ball(tab: BrowserTab) {
+  teach_ball(tab)
+  teach(tab, "zib", "Point", "red bear")
+  teach(tab, "zib", "Point", "red apple")
+  teach(tab, "zib", "Point", "red boot")
+}
+
+test "sent for dinner, the pet brings another blue bowl, and learns from being told no" {
+  tab = open_tab("/")
+  teach_dinner(tab)
+  fetch(tab, "nom")
+  expect question(tab).starts_with("Pip proudly holds up the blue bowl of ")
+  expect held(tab) == "buttons" or held(tab) == "cactus"
+  expect tab.texts(css(".hint")) == ["It went looking for anything in a blue bowl."]
+  tab.click("No")
+  expect guesses(tab) == ["eating anything in a bowl"]
+}
+
+test "it says back only the words that it knows, and fetching teaches no new ones" {
+  tab = open_tab("/")
+  fetch(tab, "wug")
+  expect caption(tab) == "Pip hasn't been taught “wug”. Point, feed or play while you say it."
+  expect pet_says(tab) == "" and question(tab) == ""
+
+  teach_red_and_ball(tab)
+  fetch(tab, "zib please wug wug")
+  expect caption(tab) == "Pip has never heard “please”, but has a go with the rest."
+  expect question(tab) == "Pip proudly holds up the red ball. Is this “zib wug”?"
+  expect pet_says(tab) == "zib wug!"
+  tab.click("Yes")
+  expect words(tab) == ["wug", "zib"]
+}
+
+test "a no to a whole phrase is pinned on the right word" {
+  tab = open_tab("/")
+  teach_red_and_ball(tab)
+  fetch(tab, "wug zib")
+  wait(5s)
+  tab.click("No")
+  expect question(tab) == "Pip holds up the red ball. Is this “wug”?"
+  tab.click("Yes")
+  expect question(tab) == "Pip holds up the red ball. Is this “zib”?"
+  tab.click("No")
+  expect guesses(tab)[0] == "any ball" and guesses(tab)[1] != "anything red"
+}
+
+test "it owns up when no one thing fits all of the words" {
+  tab = open_tab("/")
+  teach_ball(tab)
+  teach(tab, "nom", "Feed", "blue bowl of fish")
+  fetch(tab, "nom wug")
+  wait(5s)
+  expect tab.texts(css(".hint"))
+    == ["It's the nearest it could get to anything in a blue bowl + any ball."]
 }

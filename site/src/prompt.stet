@@ -1,8 +1,14 @@
 // What the pet is waiting to hear from the person.
 import ./rules/diary { Entry }
 import ./rules/guess { Question }
+import ./rules/house { Scene }
 
-pub type Prompt = nothing | question(word: Text, asked: Question)
+pub type Prompt =
+  | nothing
+  | question(word: Text, asked: Question)
+  | fetched(scene: Scene, words: List<Text>)
+  // A "no" to a whole phrase doesn't say which word was wrong, so the pet tries them in turn.
+  | which_word(scene: Scene, word: Text, later: List<Text>)
 
 // A pet asks about the words that it has just heard, and then about its newest doubts.
 pub fn next_question(entries: [Entry], just_heard: [Text]) -> Prompt {
@@ -13,4 +19,9 @@ pub fn next_question(entries: [Entry], just_heard: [Text]) -> Prompt {
     entry.word,
     guess.question(entry.tied) else panic("no two meanings fit the same scenes"),
   )
+}
+
+// It's none when there are no words left to try.
+pub fn word_by_word(scene: Scene, words: [Text]) -> Prompt? {
+  :which_word(scene, try words.first(), words[1..])
 }

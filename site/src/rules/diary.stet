@@ -52,7 +52,7 @@ pub spec fn firsts(words: [Text]) -> [Text] {
   if earlier.has(last) { earlier } else { earlier + [last] }
 }
 
-fn without_repeats(words: [Text]) -> List<Text> {
+pub fn without_repeats(words: [Text]) -> List<Text> {
   claim result == firsts(words)
   claim every word in result { words.has(word) }
   claim every word in words { result.has(word) }

@@ -3,7 +3,7 @@ import ../art/creature { Portrait }
 import ../art/things { Picture }
 import ../household
 import ../play
-import ../rules/guess { Question }
+import ../rules/house { Scene }
 import ../wording { doing_text, meaning_text, quoted, scene_text }
 
 pub view Conversation() {
@@ -13,22 +13,43 @@ pub view Conversation() {
         <Portrait number={household.visiting}/>
         <p class="caption">{play.caption}</p>
       }
-      :question(word, asked) => <Asking word={word} asked={asked}/>
+      :question(word, asked) => <IsThis word={word} scene={asked.scene}>
+        "It's torn between "
+        <em>{meaning_text(asked.if_yes)}</em>
+        " and "
+        <em>{meaning_text(asked.if_no)}</em> "."
+      </IsThis>
+      :which_word(scene, word, _) => <IsThis word={word} scene={scene}>
+        "It's trying your words one at a time."
+      </IsThis>
+      :fetched(scene, words) => <Fetched scene={scene} words={words}/>
     }
   </div>
 }
 
-view Asking(word: Text, asked: Question) {
-  <Picture scene={asked.scene} label={scene_text(asked.scene)}/>
+view IsThis(word: Text, scene: Scene, children: view()) {
+  <Picture scene={scene} label={scene_text(scene)}/>
   <div class="prompt">
     <p class="question">
-      "{household.name} {doing_text(asked.scene)}. Is this " <b>{quoted([word])}</b> "?"
+      "{household.name} {doing_text(scene)}. Is this " <b>{quoted([word])}</b> "?"
+    </p>
+    <p class="hint">children()</p>
+  </div>
+  <YesOrNo/>
+}
+
+view Fetched(scene: Scene, words: List<Text>) {
+  live entries = household.known(words)
+  live fits_all = @entries.all(entry => entry.guess().fits(scene))
+
+  <Picture scene={scene} label={scene_text(scene)}/>
+  <div class="prompt">
+    <p class="question">
+      "{household.name} proudly {doing_text(scene)}. Is this " <b>{quoted(words)}</b> "?"
     </p>
     <p class="hint">
-      "It's torn between "
-      <em>{meaning_text(asked.if_yes)}</em>
-      " and "
-      <em>{meaning_text(asked.if_no)}</em> "."
+      if @fits_all { "It went looking for " } else { "It's the nearest it could get to " }
+      <em>{@entries.map(entry => meaning_text(entry.guess())).join(" + ")}</em> "."
     </p>
   </div>
   <YesOrNo/>

@@ -24,6 +24,7 @@ view FirstSteps() {
     <ol>
       <li>"Make one up, such as " <i>"nom"</i> ", and press " <b>"Feed"</b> "."</li>
       <li>"Pick the bowl of fish, and " <b>"Feed"</b> " again."</li>
+      <li>"Press " <b>"Fetch it"</b> ", and see what turns up for dinner."</li>
     </ol>
   </div>
 }

@@ -18,8 +18,8 @@ pub view Stage(edit picked: Thing) {
       }
       <Pet pose={play.pose}/>
     </svg>
-    if play.pose.beside is some(thing) and not play.pose.hears.is_empty() {
-      <Heard words={play.pose.hears} thing={thing}/>
+    if not play.pose.hears.is_empty() {
+      <Heard words={play.pose.hears} place={play.pose.beside.map(spot) else rug}/>
     }
     if not play.pose.says.is_empty() {
       <p class="bubble said" key={play.pose.says}>{play.pose.says}</p>
@@ -50,9 +50,9 @@ view Pet(pose: Pose) {
 
 // Bubbles are HTML, so that a long phrase wraps, and can still be read on a phone. Shifting one by
 // the same share of its own width as of the stage's keeps it inside.
-view Heard(words: Str, thing: Thing) {
-  live across = spot(thing).0 * 100 / rooms.width
-  live down = (spot(thing).1 - 96) * 100 / rooms.height
+view Heard(words: Str, place: (Int, Int)) {
+  live across = place.0 * 100 / rooms.width
+  live down = (place.1 - 96) * 100 / rooms.height
 
   <p
     class="bubble heard"

@@ -16,4 +16,6 @@
 select { flex: 1 1 10.5rem; width: auto; min-width: 0 }
 .verbs { display: flex; flex: 1 1 auto; gap: 0.35rem }
 .verbs button { flex: 1; padding-inline: 0.6rem }
-p { flex-basis: 100%; margin: 0 }
+
+.try-outs { display: flex; flex: 1 1 100%; flex-wrap: wrap; align-items: center; justify-content: end; gap: 0.35rem }
+.try-outs p { margin: 0 0.35rem 0 0 }

@@ -4,10 +4,11 @@ import ../play
 import ../rules/house { Deed, Room, Scene, Thing }
 import ../rules/phrase { read_phrase }
 
-table Verb | label: Str {
-  point    | "Point"
-  feed     | "Feed"
-  play     | "Play"
+table Verb | label: Str | deed: Deed? {
+  point    | "Point"    | :point
+  feed     | "Feed"     | :feed
+  play     | "Play"     | :play
+  fetch    | "Fetch it" | none
 }
 
 pub view TalkBar(edit picked: Thing) {
@@ -25,13 +26,10 @@ pub view TalkBar(edit picked: Thing) {
     }
 
     @problem = none
-    deed: Deed = match verb {
-      :point => :point
-      :feed => :feed
-      :play => :play
+    match verb.deed {
+      some(deed) => play.give_lesson(Scene { deed, thing: @picked }, words)
+      none => play.send_fetching(words)
     }
-
-    play.give_lesson(Scene { deed, thing: @picked }, words)
   }
 
   fn clear() {
@@ -60,22 +58,31 @@ pub view TalkBar(edit picked: Thing) {
     </div>
     <ThingList picked={edit @picked}/>
     <div class="verbs">
-      for verb in Verb.all {
-        <button type="button" class.primary={verb == @last_verb} on.click={speak(verb)}>
-          <VerbIcon verb={verb}/>{verb.label}
-        </button>
+      for verb in [Verb.point, :feed, :play] {
+        <VerbButton verb={verb} is_last={verb == @last_verb} on.speak={speak(verb)}/>
       }
     </div>
-    if @problem is some(advice) { <p class="danger" role="alert">{advice}</p> }
+    <div class="try-outs">
+      if @problem is some(advice) {
+        <p class="danger" role="alert">{advice}</p>
+      } else {
+        <p class="muted">"Then see what it understood:"</p>
+      }
+      <VerbButton verb={:fetch} is_last={@last_verb == :fetch} on.speak={speak(:fetch)}/>
+    </div>
   </form>
 }
 
-view VerbIcon(verb: Verb) {
-  match verb {
-    :point => <Icon name={icons.pointer}/>
-    :feed => <Icon name={icons.utensils}/>
-    :play => <Icon name={icons.star}/>
-  }
+view VerbButton(verb: Verb, is_last: Bool, on.speak) {
+  <button type="button" class.primary={is_last} on.click={on.speak()}>
+    match verb {
+      :point => <Icon name={icons.pointer}/>
+      :feed => <Icon name={icons.utensils}/>
+      :play => <Icon name={icons.star}/>
+      :fetch => <Icon name={icons.paw_print}/>
+    }
+    {verb.label}
+  </button>
 }
 
 view ThingList(edit picked: Thing) {
