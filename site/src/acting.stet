@@ -46,10 +46,18 @@ pub fn listen(words: [Text], understands: Bool) -> List<Beat> {
   [Beat { pose, lasts: if understands { 800ms } else { 2s } }]
 }
 
+pub fn enjoy(scene: Scene, words: [Text]) -> List<Beat> {
+  bring(scene.thing) + [Beat { pose: showing(scene, "{words.join(" ")} ♥"), lasts: 2.5s }]
+}
+
+pub fn refuse(word: Text) -> List<Beat> {
+  [Beat { pose: Pose { antic: :refuse, says: "{word}!" }, lasts: 2.2s }]
+}
+
 // How the pet gets ready to wait for an answer.
 pub fn lead_in(prompt: Prompt) -> List<Beat> {
   match prompt {
-    :nothing => [flight(Pose {})]
+    :nothing | :wishing(_) => [flight(Pose {})]
     :question(_, asked) => bring(asked.scene.thing)
     :fetched(scene, _) => bring(scene.thing)
     :which_word(scene, _, _) => [Beat { pose: showing(scene, ""), lasts: 800ms }]
@@ -66,6 +74,7 @@ pub fn waiting_pose(prompt: Prompt) -> Pose {
     :question(word, asked) => showing(asked.scene, "{word}?")
     :fetched(scene, words) => showing(scene, "{words.join(" ")}!")
     :which_word(scene, word, _) => showing(scene, "{word}?")
+    :wishing(wish) => Pose { antic: :look, says: "{wish.phrase().join(" ")}!" }
   }
 }
 

@@ -14,7 +14,7 @@ view Page() {
     </header>
     <section class="play" aria-label="Play">
       <Stage picked={edit @picked}/>
-      <Conversation/>
+      <Conversation picked={@picked}/>
       <TalkBar picked={edit @picked}/>
     </section>
     <aside><Dictionary/></aside>

@@ -1,5 +1,7 @@
 // The sentences under the house, which say what has just happened.
 import ./rules/diary { Entry }
+import ./rules/errands { Wish }
+import ./rules/house { Thing }
 import ./wording { meaning_text, quoted }
 
 pub fn greeting(name: Str, word_count: Int) -> Text {
@@ -34,6 +36,14 @@ pub fn setting_off(name: Str, unknown: [Text]) -> Text {
 
 pub fn baffled(name: Str, words: [Text]) -> Text {
   "{name} hasn't been taught {quoted(words)}. Point, feed or play while you say it."
+}
+
+pub fn reaction_text(name: Str, wish: Wish, offered: Thing) -> Text {
+  match wish.react(offered) {
+    :just_right => "The {offered.label}! That's just what {name} wanted."
+    :near_enough => "{name} was hoping for the {wish.scene.thing.label}, but did ask for {quoted(wish.phrase())}. The {offered.label} it is."
+    :refused(word) => "{name} doesn't think that the {offered.label} is {quoted([word])}."
+  }
 }
 
 fn entry_for(word: Text, entries: [Entry]) -> Entry? {

@@ -5,7 +5,7 @@ import ./narration
 import ./prompt { Prompt, next_question, word_by_word }
 import ./rules/diary { Occasion, Telling }
 import ./rules/errands
-import ./rules/house { Scene }
+import ./rules/house { Scene, Thing }
 
 pub var pose = Pose {}
 pub var caption: Text = ""
@@ -66,7 +66,7 @@ fn luck() -> u32 { u32(Random.below(1 << 32)) }
 
 pub fn answer(is_yes: Bool) {
   match copy @prompt {
-    :nothing => {}
+    :nothing | :wishing(_) => {}
     :question(word, asked) => take_answer(asked.scene, [word], is_yes)
     :fetched(scene, words) if is_yes or words.size == 1 => take_answer(scene, words, is_yes)
     :fetched(scene, words) => {
@@ -88,6 +88,34 @@ fn take_answer(scene: Scene, words: List<Text>, is_yes: Bool, follow_up: Prompt?
   is_settled = household.known(words).all(entry => entry.is_sure())
   beats: List<Beat> = if is_settled { acting.cheer(words) } else { [] }
   perform(progress, beats, next_question(household.entries, words))
+}
+
+pub fn ask_what_it_wants() {
+  match errands.wish(household.occasions, luck()) {
+    some(wish) => perform("{household.name} has a think.", [], :wishing(wish))
+    none =>
+      perform("{household.name} wants all sorts of things, but hasn't the words yet.", [], :nothing)
+  }
+}
+
+// A pet that's left alone speaks up by itself.
+task grow_restless {
+  run while @prompt is :nothing and not perform.running
+
+  await sleep(30s)
+  if errands.wish(household.occasions, luck()) is some(wish) {
+    perform(@caption, [], :wishing(wish))
+  }
+}
+
+pub fn offer(thing: Thing) {
+  :wishing(wish) = copy @prompt else return
+  reaction = narration.reaction_text(household.name, wish, thing)
+  match wish.react(thing) {
+    :refused(word) => perform(reaction, acting.refuse(word), :wishing(wish))
+    :just_right | :near_enough =>
+      perform(reaction, acting.enjoy(Scene { ..wish.scene, thing }, wish.phrase()), :nothing)
+  }
 }
 
 pub fn dismiss() {

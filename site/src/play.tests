@@ -1,4 +1,4 @@
-import test_tabs { BrowserTab, css, open_tab, wait }
+import test_tabs { BrowserTab, css, open_tab, role, wait }
 import ./playing { caption, guesses, held, pet_says, question, teach, teach_dinner, words }
 
 with test_tabs
@@ -127,4 +127,56 @@ test "it owns up when no one thing fits all of the words" {
   wait(5s)
   expect tab.texts(css(".hint"))
     == ["It's the nearest it could get to anything in a blue bowl + any ball."]
+}
+
+fn give(tab: BrowserTab, thing: Str) {
+  tab.click(role(:button, thing))
+  tab.click("Give the {thing}")
+}
+
+test "a pet with no words can't ask for anything, however long it's left" {
+  tab = open_tab("/")
+  tab.click("What do you want?")
+  expect caption(tab) == "Pip wants all sorts of things, but hasn't the words yet."
+  wait(2m)
+  expect question(tab) == "" and pet_says(tab) == ""
+}
+
+test "it asks in your words, and keeps asking until it gets what they mean" {
+  tab = open_tab("/")
+  teach(tab, "quack", "Point", "yellow duck")
+  tab.click("What do you want?")
+  expect question(tab) == "Pip wants to play, and asks for “quack”." and pet_says(tab) == "quack!"
+
+  give(tab, "blue duck")
+  expect caption(tab) == "Pip doesn't think that the blue duck is “quack”."
+  expect question(tab) == "Pip wants to play, and asks for “quack”."
+  give(tab, "yellow duck")
+  expect caption(tab) == "The yellow duck! That's just what Pip wanted."
+  wait(2s)
+  expect held(tab) == "yellow_duck"
+}
+
+test "it takes whatever it literally asked for" {
+  tab = open_tab("/")
+  teach(tab, "yum", "Feed", "red apple")
+  teach(tab, "yum", "Feed", "green cup of milk")
+  teach(tab, "yum", "Feed", "blue bowl of kibble")
+  teach(tab, "yum", "Feed", "red boot")
+  tab.click("What do you want?")
+  expect question(tab) == "Pip is hungry, and asks for “yum”."
+  give(tab, "green bear")
+  expect caption(tab).ends_with(", but did ask for “yum”. The green bear it is.")
+}
+
+test "left alone for half a minute, it speaks up by itself" {
+  tab = open_tab("/")
+  teach(tab, "quack", "Point", "yellow duck")
+  wait(1m)
+  tab.click("Later")
+  wait(20s)
+  expect question(tab) == ""
+  wait(5s)
+  expect pet_says(tab) == ""
+  expect question(tab) == "Pip wants to play, and asks for “quack”."
 }

@@ -1,5 +1,6 @@
 // What the pet is waiting to hear from the person.
 import ./rules/diary { Entry }
+import ./rules/errands { Wish }
 import ./rules/guess { Question }
 import ./rules/house { Scene }
 
@@ -9,6 +10,7 @@ pub type Prompt =
   | fetched(scene: Scene, words: List<Text>)
   // A "no" to a whole phrase doesn't say which word was wrong, so the pet tries them in turn.
   | which_word(scene: Scene, word: Text, later: List<Text>)
+  | wishing(Wish)
 
 // A pet asks about the words that it has just heard, and then about its newest doubts.
 pub fn next_question(entries: [Entry], just_heard: [Text]) -> Prompt {

@@ -39,6 +39,8 @@ fn shuffled(scene: Scene, luck: u32) -> u32 {
 // What a pet would like, and the words that it asks with.
 pub data Wish { scene: Scene, words: List<Entry> }
 
+pub fn Wish.phrase(self) -> List<Text> { @words.map(entry => entry.word) }
+
 const longest_wish = 3
 
 fn is_treat(scene: Scene) -> Bool {

@@ -3,10 +3,11 @@ import ../art/creature { Portrait }
 import ../art/things { Picture }
 import ../household
 import ../play
-import ../rules/house { Scene }
+import ../rules/errands { Wish }
+import ../rules/house { Scene, Thing }
 import ../wording { doing_text, meaning_text, quoted, scene_text }
 
-pub view Conversation() {
+pub view Conversation(picked: Thing) {
   <div class="conversation" role="status" tabindex="-1">
     match play.prompt {
       :nothing => {
@@ -23,6 +24,7 @@ pub view Conversation() {
         "It's trying your words one at a time."
       </IsThis>
       :fetched(scene, words) => <Fetched scene={scene} words={words}/>
+      :wishing(wish) => <Wishing wish={wish} picked={picked}/>
     }
   </div>
 }
@@ -53,6 +55,22 @@ view Fetched(scene: Scene, words: List<Text>) {
     </p>
   </div>
   <YesOrNo/>
+}
+
+view Wishing(wish: Wish, picked: Thing) {
+  live mood = if wish.scene.deed == :feed { "is hungry" } else { "wants to play" }
+
+  <Portrait number={household.visiting}/>
+  <div class="prompt">
+    <p class="question">
+      "{household.name} {@mood}, and asks for " <b>{quoted(wish.phrase())}</b> "."
+    </p>
+    <p class="hint">"Pick the thing that you think it means."</p>
+  </div>
+  <div class="answers">
+    <button class="yes" on.click={play.offer(picked)}>"Give the {picked.label}"</button>
+    <button class="ghost" on.click={play.dismiss()}>"Later"</button>
+  </div>
 }
 
 view YesOrNo() {

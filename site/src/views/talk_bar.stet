@@ -69,6 +69,9 @@ pub view TalkBar(edit picked: Thing) {
         <p class="muted">"Then see what it understood:"</p>
       }
       <VerbButton verb={:fetch} is_last={@last_verb == :fetch} on.speak={speak(:fetch)}/>
+      <button type="button" on.click={play.ask_what_it_wants()}>
+        <Icon name={icons.message_circle_heart}/>"What do you want?"
+      </button>
     </div>
   </form>
 }
