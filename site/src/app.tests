@@ -27,7 +27,7 @@ test "the words of a phrase come apart as they're used elsewhere" {
   expect guesses(tab) == ["any red ball", "any red ball"]
   teach(tab, "zib", "Point", "red bear")
   teach(tab, "wug", "Point", "green ball")
-  expect words(tab) == ["zib", "wug"] and guesses(tab) == ["anything red", "any ball"]
+  expect words(tab) == ["wug", "zib"] and guesses(tab) == ["any ball", "anything red"]
   expect tab.texts(css(".entry .badge")) == ["1 of 2 ideas", "1 of 2 ideas"]
 }
 
@@ -75,6 +75,6 @@ test "two tabs teach the same pet, and neither loses a lesson" {
   teach(first, "nom", "Feed", "blue bowl of kibble")
   teach(second, "wug", "Point", "red ball")
   teach(first, "zib", "Point", "red duck")
-  expect words(first) == ["nom", "wug", "zib"] and words(second) == words(first)
+  expect words(first) == ["zib", "wug", "nom"] and words(second) == words(first)
   expect caption(second) == "Pip is pleased to see you, and knows 3 words."
 }

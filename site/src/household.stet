@@ -10,6 +10,7 @@ live store = storage.slot("family", Family(), on.outside_change: @outside_change
 
 pub live visiting = @store.value.visiting
 pub live name = pet_name(@visiting)
+pub live parent_name = @store.value.pet().parent.map(pet_name) else "Its parent"
 pub live occasions = @store.value.pet().diary
 pub live entries = diary.dictionary(@occasions)
 

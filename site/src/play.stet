@@ -64,6 +64,12 @@ pub fn send_fetching(words: List<Text>) {
 
 fn luck() -> u32 { u32(Random.below(1 << 32)) }
 
+pub fn invite_question(word: Text) {
+  perform("{household.name} looks for a good example.", [], next_question(household.entries, [
+    word,
+  ]))
+}
+
 pub fn answer(is_yes: Bool) {
   match copy @prompt {
     :nothing | :wishing(_) => {}

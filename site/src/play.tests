@@ -116,7 +116,8 @@ test "a no to a whole phrase is pinned on the right word" {
   tab.click("Yes")
   expect question(tab) == "Pip holds up the red ball. Is this “zib”?"
   tab.click("No")
-  expect guesses(tab)[0] == "any ball" and guesses(tab)[1] != "anything red"
+  expect words(tab) == ["zib", "wug"]
+  expect guesses(tab)[0] != "anything red" and guesses(tab)[1] == "any ball"
 }
 
 test "it owns up when no one thing fits all of the words" {

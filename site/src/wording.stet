@@ -1,5 +1,5 @@
 // Puts meanings and occasions into English, for the person. The pet never sees any of it.
-import ./rules/diary { Entry }
+import ./rules/diary { Entry, Occasion }
 import ./rules/house { Scene, Shape }
 import ./rules/meaning { Cue, Meaning }
 
@@ -55,4 +55,22 @@ fn noun_text(adjectives: [Text], shape: Shape?, is_food: Bool) -> Text {
 
 pub fn certainty_text(entry: Entry) -> Text {
   if entry.is_sure() { "Sure" } else { "1 of {entry.tied.size} ideas" }
+}
+
+pub fn occasion_text(occasion: Occasion, parent_name: Str) -> Text {
+  who = if occasion.teacher == :you { "You" } else { parent_name }
+  (words, scene) = (quoted(occasion.words), occasion.scene)
+  match occasion.telling {
+    :said => "{who} said {words} while {teaching_text(scene)}."
+    :yes => "{who} agreed that {scene_text(scene)} is {words}."
+    :no => "{who} said that {scene_text(scene)} isn't {words}."
+  }
+}
+
+fn teaching_text(scene: Scene) -> Text {
+  match scene.deed {
+    :point => "pointing at the {scene.thing.label}"
+    :feed => "serving the {scene.thing.label}"
+    :play => "playing with the {scene.thing.label}"
+  }
 }

@@ -11,6 +11,13 @@
 
 .entry header { display: flex; flex-wrap: wrap; align-items: baseline; justify-content: space-between; gap: 0 0.5rem }
 .entry h3 { margin: 0; font: italic 700 1.5rem var(--font-words); overflow-wrap: anywhere }
+.entry:hover { border-color: var(--primary) }
+.entry h3 button { font: inherit; white-space: normal }
+
+/* The word's button stretches over its whole card. */
+.entry h3 button::after { content: ""; position: absolute; inset: 0; cursor: pointer }
+
+.grounds { margin: 0.4rem 0 0; color: var(--primary-text); font-size: 0.85rem }
 .guess { margin: 0 0 0.5rem }
 .pictures { display: flex; flex-wrap: wrap; gap: 0.25rem }
 .legend { margin: 0.75rem 0.25rem 0; color: var(--muted-foreground); font-size: 0.85rem }

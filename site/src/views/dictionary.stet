@@ -3,17 +3,30 @@ import ../art/things { Picture }
 import ../household
 import ../rules/diary { Entry }
 import ../wording { certainty_text, meaning_text, scene_text }
+import ./word_page { WordPage }
+
+// The word that's under the pointer, whose things are lit up in the house.
+var hovered: Text? = none
+pub live spotlight = household.entries.first_where(entry => entry.word == @hovered)?.guess()
 
 pub view Dictionary() {
+  var opened: Text? = none
+  live latest_first = household.entries.sorted_by(entry => -(entry.clues.last()?.occasion else 0))
+
   if household.entries.is_empty() {
     <FirstSteps/>
   } else {
     <ul class="entries">
-      for entry in household.entries key entry.word { <Card entry={entry}/> }
+      for entry in @latest_first key entry.word {
+        <Card entry={entry} on.open={@opened = entry.word}/>
+      }
     </ul>
     <p class="legend">
       "A dashed picture is a leap: {household.name} has never heard the word used for it."
     </p>
+  }
+  if household.entries.first_where(entry => entry.word == @opened) is some(entry) {
+    <WordPage entry={entry} on.close={@opened = none}/>
   }
 }
 
@@ -29,14 +42,30 @@ view FirstSteps() {
   </div>
 }
 
-view Card(entry: Entry) {
-  <li class="entry">
+view Card(entry: Entry, on.open) {
+  <li
+    class="entry"
+    on.pointerenter={if not event.touch { @hovered = entry.word }}
+    on.pointerleave={@hovered = none}
+  >
     <header>
-      <h3>{entry.word}</h3>
+      <h3>
+        <button
+          class="plain"
+          aria-haspopup="dialog"
+          on.click={
+            @hovered = none
+            on.open()
+          }
+        >
+          {entry.word}
+        </button>
+      </h3>
       <span class="badge" class.success={entry.is_sure()}>{certainty_text(entry)}</span>
     </header>
     <p class="guess">{meaning_text(entry.guess())}</p>
     <Pictures entry={entry}/>
+    <p class="grounds">"From {entry.clues.size.with_noun("occasion", "occasions")} ›"</p>
   </li>
 }
 

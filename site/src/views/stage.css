@@ -7,7 +7,7 @@
 .pickable[aria-pressed="true"] .halo { fill: #ffffffd0; stroke: #8b4fd1; stroke-dasharray: 9 8 }
 .lift { transition: translate 0.15s, opacity 0.2s }
 .pickable:hover .lift { translate: 0 -4px }
-.taken { opacity: 0.15 }
+.faded { opacity: 0.15 }
 
 .pet, .bubble { pointer-events: none }
 .held { translate: 0 -82px }

@@ -6,6 +6,7 @@ import ../art/things { Drawing }
 import ../household
 import ../play
 import ../rules/house { Thing }
+import ./dictionary
 
 const rug = (480, 656)
 
@@ -69,6 +70,9 @@ view Heard(words: Str, place: (Int, Int)) {
 // keyboard.
 view Pickable(thing: Thing, is_picked: Bool, on.pick) {
   live place = spot(thing)
+  live is_lit = dictionary.spotlight.map(
+    meaning => meaning.examples().any(scene => scene.thing == thing)
+  ) else true
 
   <g
     class="pickable"
@@ -81,6 +85,8 @@ view Pickable(thing: Thing, is_picked: Bool, on.pick) {
     on.keydown.enter={on.pick()}
   >
     <circle class="halo" cy="-26" r="42"/>
-    <g class="lift" class.taken={play.pose.holding == thing}><Drawing thing={thing}/></g>
+    <g class="lift" class.faded={play.pose.holding == thing or not @is_lit}>
+      <Drawing thing={thing}/>
+    </g>
   </g>
 }
