@@ -1,3 +1,4 @@
+import widgets/dialog
 import ./rules/house { Thing }
 import ./views/conversation { Conversation }
 import ./views/dictionary { Dictionary }
@@ -18,5 +19,6 @@ view Page() {
       <TalkBar picked={edit @picked}/>
     </section>
     <aside><Dictionary/></aside>
+    <dialog.ConfirmDialog/>
   </main>
 }

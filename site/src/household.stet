@@ -19,4 +19,12 @@ pub fn known(words: [Text]) -> List<Entry> {
   without_repeats(words).filter_map(word => diary.look_up(@occasions, word))
 }
 
-pub fn hear(occasion: Occasion) { @store.change(family => family.hear(occasion)) }
+pub fn hear(occasion: Occasion) { @store.change(it => it.hear(occasion)) }
+pub fn forget(occasion: Int) { @store.change(it => it.forget(occasion)) }
+pub fn rename(from: Text, to: Text) -> Bool { @store.change(it => it.rename(from, to)) }
+
+// The words that the pet would no longer know if it forgot this occasion.
+pub fn words_resting_on(occasion: Int) -> List<Text> {
+  rest = family.without(@occasions, occasion)
+  diary.vocabulary(@occasions).filter(word => not diary.has_heard(rest, word))
+}

@@ -6,6 +6,7 @@ import ./prompt { Prompt, next_question, word_by_word }
 import ./rules/diary { Occasion, Telling }
 import ./rules/errands
 import ./rules/house { Scene, Thing }
+import ./wording { quoted }
 
 pub var pose = Pose {}
 pub var caption: Text = ""
@@ -27,15 +28,14 @@ action perform(caption: Text, beats: List<Beat>, next: Prompt) {
   @prompt = next
 }
 
+// Drops whatever the pet was doing or asking, which may no longer make sense.
+fn start_afresh(caption: Text) { perform(caption, [], next_question(household.entries, [])) }
+
 // Another tab may have changed anything, even which pet is out.
 task greet {
   restart on household.outside_changes
 
-  perform(
-    narration.greeting(household.name, household.entries.size),
-    [],
-    next_question(household.entries, []),
-  )
+  start_afresh(narration.greeting(household.name, household.entries.size))
 }
 
 // Writes an occasion in the diary, and returns a sentence on what the pet made of it.
@@ -126,4 +126,16 @@ pub fn offer(thing: Thing) {
 
 pub fn dismiss() {
   perform("{household.name} doesn't mind. It can wait.", [], :nothing)
+}
+
+pub fn forget(occasion: Int) {
+  household.forget(occasion)
+  start_afresh("{household.name} has forgotten all about that.")
+}
+
+// Returns false if the new spelling is already a word.
+pub fn rename(from: Text, to: Text) -> Bool {
+  if not household.rename(from, to) { return false }
+  start_afresh("It's {quoted([to])} from now on. That's all the same to {household.name}.")
+  true
 }

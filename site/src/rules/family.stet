@@ -26,13 +26,18 @@ pub fn Family.visit(edit self, pet: Size) {
 
 pub fn Family.hear(edit self, occasion: Occasion) { @pets[@visiting].diary.push(occasion) }
 
+pub fn Family.forget(edit self, occasion: Int) {
+  @pets[@visiting].diary = without(@pet().diary, occasion)
+}
+
 // If that was the only time a word was said, the answers about it go too. They'd otherwise lie
 // hidden, and skew the word if it were ever taught again.
-pub fn Family.forget(edit self, occasion: Int) {
-  var rest = copy @pet().diary
-  if not 0 <= occasion < rest.size { return }
-  rest.remove(occasion)
-  @pets[@visiting].diary = rest.filter(kept => kept.words.all(word => has_heard(rest, word)))
+pub fn without(diary: [Occasion], occasion: Int) -> List<Occasion> {
+  var rest = diary.list()
+  if 0 <= occasion < rest.size { rest.remove(occasion) }
+  rest
+    .map(kept => Occasion { ..kept, words: kept.words.filter(word => has_heard(rest, word)) })
+    .filter(kept => not kept.words.is_empty())
 }
 
 pub fn Family.hatch(edit self) {

@@ -24,8 +24,12 @@ test "forgetting the last use of a word forgets the answers about it" {
   family.hear(said("zib", :point, :blue_ball))
   family.hear(told(:no, "nom", :point, :milk))
   family.hear(told(:no, "zib", :point, :milk))
+  family.hear(told(:yes, "nom zib", :point, :fish))
   family.forget(0)
-  expect family.pet().diary == [said("zib", :point, :blue_ball), told(:no, "zib", :point, :milk)]
+  expect family.pet().diary == [
+    said("zib", :point, :blue_ball), told(:no, "zib", :point, :milk),
+    told(:yes, "zib", :point, :fish),
+  ]
 }
 
 test "a word is renamed for the whole family, unless any pet has the new spelling" {

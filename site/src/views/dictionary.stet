@@ -12,6 +12,14 @@ pub live spotlight = household.entries.first_where(entry => entry.word == @hover
 pub view Dictionary() {
   var opened: Text? = none
   live latest_first = household.entries.sorted_by(entry => -(entry.clues.last()?.occasion else 0))
+  live open_entry = household.entries.first_where(entry => entry.word == @opened)
+
+  // Without this, a forgotten word's page would spring open if the word were taught again.
+  task close_lost_page {
+    run while @opened is not none and @open_entry is none
+
+    @opened = none
+  }
 
   if household.entries.is_empty() {
     <FirstSteps/>
@@ -25,8 +33,8 @@ pub view Dictionary() {
       "A dashed picture is a leap: {household.name} has never heard the word used for it."
     </p>
   }
-  if household.entries.first_where(entry => entry.word == @opened) is some(entry) {
-    <WordPage entry={entry} on.close={@opened = none}/>
+  if @open_entry is some(entry) {
+    <WordPage entry={entry} on.close={@opened = none} on.rename={@opened = value}/>
   }
 }
 

@@ -7,10 +7,11 @@ import ../play
 import ../rules/diary { Entry }
 import ../rules/guess { Clue, agrees }
 import ../rules/meaning { Meaning }
+import ../rules/phrase { read_phrase }
 import ../wording { meaning_text, occasion_text, quoted, scene_text }
 import ./dictionary { Pictures }
 
-pub view WordPage(entry: Entry, on.close) {
+pub view WordPage(entry: Entry, on.close, on.rename: Text) {
   <dialog.Dialog class="word-page" aria-label="The word {entry.word}" on.close={on.close()}>
     <header>
       <h2>{entry.word}</h2>
@@ -47,6 +48,7 @@ pub view WordPage(entry: Entry, on.close) {
         </button>
       </section>
     }
+    <RenameForm word={entry.word} on.rename={on.rename(value)}/>
   </dialog.Dialog>
 }
 
@@ -61,5 +63,79 @@ view Reason(clue: Clue, guess: Meaning) {
         <small class="warning">"This one doesn't fit, but it's outvoted."</small>
       }
     </p>
+    // The next row slides up under the pointer, so the second half of a double click is ignored.
+    <button
+      class="ghost small"
+      on.click={if event.click_count < 2 { ask_to_forget(clue.occasion) }}
+    >
+      "Forget"
+    </button>
   </li>
+}
+
+action ask_to_forget(occasion: Int) {
+  skip if running
+
+  changes_seen = household.outside_changes
+  lost = household.words_resting_on(occasion)
+  if not lost.is_empty() {
+    detail = "That's the only time it was said, so {household.name} will lose it altogether."
+    if not await dialog.confirm(
+      "Forget {quoted(lost)}?",
+      detail,
+      accept: "Forget it",
+      is_destructive: true,
+    ) {
+      return
+    }
+  }
+
+  // If another tab has changed the diary meanwhile, this may now be a different occasion.
+  if household.outside_changes == changes_seen { play.forget(occasion) }
+}
+
+view RenameForm(word: Text, on.rename: Text) {
+  var typed = ""
+  var problem: Text? = none
+
+  fn submit() {
+    words = read_phrase(@typed) catch mistake {
+      @problem = mistake.advice()
+      return
+    }
+
+    [spelling] = words else {
+      @problem = "One word, please."
+      return
+    }
+
+    if not play.rename(word, spelling) {
+      @problem = "The family already has a word {quoted(words)}."
+      return
+    }
+
+    @typed = ""
+    on.rename(spelling)
+  }
+
+  <form on.submit={submit()}>
+    <h3>"Spell it another way"</h3>
+    <div class="rename">
+      <input
+        aria-label="New spelling"
+        placeholder={word}
+        autocomplete="off"
+        autocapitalize="none"
+        spellcheck="false"
+        value={edit @typed}
+        on.input={@problem = none}
+      />
+      <button>"Rename"</button>
+    </div>
+    if @problem is some(advice) {
+      <small class="danger" role="alert">{advice}</small>
+    } else {
+      <small class="muted">"It changes for the whole family, and means just what it did."</small>
+    }
+  </form>
 }

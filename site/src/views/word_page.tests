@@ -1,5 +1,5 @@
 import test_tabs { css, open_tab, role, wait }
-import ../playing { question, teach, teach_dinner }
+import ../playing { guesses, pet_says, question, teach, teach_dinner, words }
 
 with test_tabs
 
@@ -51,4 +51,74 @@ test "resting on a word lights up its things in the house" {
   expect tab.count(css(".pickable[aria-label^='blue bowl'] .faded")) == 0
   tab.hover(css("h1"))
   expect tab.count(css(".faded")) == 0
+}
+
+const last_forget = ".occasions li:last-child button"
+
+test "forgetting a slip puts the guess back" {
+  tab = open_tab("/")
+  teach(tab, "nom", "Point", "green bear")
+  teach_dinner(tab)
+  expect guesses(tab) == ["anything at all"]
+  tab.click(role(:button, "nom"))
+  tab.double_click(css(".occasions li:first-child button"))
+  expect guesses(tab) == ["anything in a blue bowl"] and tab.count(css(".occasions li")) == 2
+}
+
+test "it asks before losing a word altogether, and the page doesn't come back" {
+  tab = open_tab("/")
+  teach(tab, "wug", "Point", "red ball")
+  tab.click(role(:button, "wug"))
+  tab.click(css(last_forget))
+  tab.click("Cancel")
+  expect words(tab) == ["wug"]
+  tab.click(css(last_forget))
+  tab.click("Forget it")
+  expect words(tab).is_empty() and question(tab) == "" and pet_says(tab) == ""
+  teach(tab, "wug", "Point", "red ball")
+  expect not tab.is_visible(css(".belief"))
+}
+
+test "a confirmation that another tab has overtaken forgets nothing else" {
+  (first, second) = (open_tab("/"), open_tab("/"))
+  teach(first, "wug", "Point", "red ball")
+  teach(first, "nom", "Feed", "red apple")
+  for tab in [first, second] {
+    tab.click(role(:button, "wug"))
+    tab.click(css(last_forget))
+  }
+
+  first.click("Forget it")
+  second.click("Forget it")
+  expect words(first) == ["nom"]
+}
+
+test "a renamed word means what it did, and the pet asks the same question with it" {
+  tab = open_tab("/")
+  teach_dinner(tab)
+  asked = question(tab)
+  tab.click(role(:button, "nom"))
+  tab.type("New spelling", "Grub")
+  tab.click("Rename")
+  expect tab.texts(css("dialog h2")) == ["grub"]
+  tab.click("Close")
+  expect words(tab) == ["grub"] and guesses(tab) == ["anything in a blue bowl"]
+  expect question(tab) == asked.replace("nom", "grub")
+}
+
+test "a word can't be renamed to nothing, to two words, or to one that's taken" {
+  tab = open_tab("/")
+  teach(tab, "zib wug", "Point", "red ball")
+  tab.click(role(:button, "zib"))
+  for (spelling, advice) in [
+    ("", "Type a word first. Any made-up word will do."),
+    ("a b", "One word, please."),
+    ("WUG", "The family already has a word “wug”."),
+  ] {
+    tab.type("New spelling", spelling)
+    tab.click("Rename")
+    expect tab.texts(role(:alert)) == [advice]
+  }
+
+  expect words(tab) == ["zib", "wug"]
 }
