@@ -1,7 +1,10 @@
 // What the pet acts out. This is only for show: whatever it learns is saved before it moves.
 import ./art/creature { Antic }
 import ./prompt { Prompt }
+import ./rules/diary { Occasion }
+import ./rules/family { pet_name }
 import ./rules/house { Deed, Scene, Thing }
+import ./wording { occasion_text }
 
 // The pet is on its rug unless it's `beside` something. `hears` is what it's being told.
 pub data Pose {
@@ -10,9 +13,12 @@ pub data Pose {
   holding: Thing? = none,
   hears: Text = "",
   says: Text = "",
+  parent: Size? = none,
+  is_egg: Bool = false,
 }
 
-pub data Beat { pose: Pose, lasts: Duration }
+// A beat with no caption leaves the last one showing.
+pub data Beat { pose: Pose, lasts: Duration, caption: Text? = none }
 
 // This is how long the pet's transition takes in stage.css.
 const flight_time = 600ms
@@ -52,6 +58,27 @@ pub fn enjoy(scene: Scene, words: [Text]) -> List<Beat> {
 
 pub fn refuse(word: Text) -> List<Beat> {
   [Beat { pose: Pose { antic: :refuse, says: "{word}!" }, lasts: 2.2s }]
+}
+
+const lessons_shown = 3
+
+// The egg hatches, and the parent takes its baby round the first few lessons in `diary`.
+pub fn hatching(parent: Size, baby: Size, diary: [Occasion]) -> List<Beat> {
+  (teacher, pupil) = (pet_name(parent), pet_name(baby))
+  var beats: List<Beat> = [
+    Beat { pose: Pose { parent, is_egg: true }, lasts: 1.8s },
+    Beat { pose: Pose { parent, antic: :cheer }, lasts: 1.5s, caption: "Say hello to {pupil}!" },
+  ]
+
+  for shown in diary.filter(occasion => occasion.telling == :said).first_items(lessons_shown) {
+    caption = "{occasion_text(shown, teacher)} {pupil} believes every word."
+    for beat in lesson(shown.scene, shown.words) {
+      beats.push(Beat { pose: Pose { ..beat.pose, parent }, lasts: beat.lasts * 3 / 2, caption })
+    }
+  }
+
+  caption = "{pupil} has learned every word from {teacher}, and has no doubts at all."
+  beats + [Beat { ..flight(Pose { parent }), caption }]
 }
 
 // How the pet gets ready to wait for an answer.

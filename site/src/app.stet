@@ -1,7 +1,10 @@
 import widgets/dialog
+import widgets/tabs
+import ./household
 import ./rules/house { Thing }
 import ./views/conversation { Conversation }
 import ./views/dictionary { Dictionary }
+import ./views/family_album { FamilyAlbum }
 import ./views/stage { Stage }
 import ./views/talk_bar { TalkBar }
 
@@ -18,7 +21,36 @@ view Page() {
       <Conversation picked={@picked}/>
       <TalkBar picked={edit @picked}/>
     </section>
-    <aside><Dictionary/></aside>
+    <Books/>
     <dialog.ConfirmDialog/>
   </main>
+}
+
+type Book = dictionary | family
+
+view Books() {
+  var open = Book.dictionary
+
+  <aside>
+    <tabs.Tabs
+      id="books"
+      aria-label="Books"
+      items={Book.all}
+      selected={@open}
+      on.select={@open = value}
+    >
+      view label(book) {
+        match book {
+          :dictionary => "{household.name}'s dictionary"
+          :family => "Family"
+        }
+      }
+    </tabs.Tabs>
+    <tabs.Panel id="books">
+      match @open {
+        :dictionary => <Dictionary/>
+        :family => <FamilyAlbum/>
+      }
+    </tabs.Panel>
+  </aside>
 }

@@ -8,6 +8,7 @@ pub var outside_changes = 0
 
 live store = storage.slot("family", Family(), on.outside_change: @outside_changes += 1)
 
+pub live pets = @store.value.pets
 pub live visiting = @store.value.visiting
 pub live name = pet_name(@visiting)
 pub live parent_name = @store.value.pet().parent.map(pet_name) else "Its parent"
@@ -20,6 +21,9 @@ pub fn known(words: [Text]) -> List<Entry> {
 }
 
 pub fn hear(occasion: Occasion) { @store.change(it => it.hear(occasion)) }
+pub fn hatch() { @store.change(it => it.hatch()) }
+pub fn visit(pet: Size) { @store.change(it => it.visit(pet)) }
+pub fn start_over() { @store.set(Family()) }
 pub fn forget(occasion: Int) { @store.change(it => it.forget(occasion)) }
 pub fn rename(from: Text, to: Text) -> Bool { @store.change(it => it.rename(from, to)) }
 

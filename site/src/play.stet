@@ -21,6 +21,7 @@ action perform(caption: Text, beats: List<Beat>, next: Prompt) {
   @prompt = :nothing
   for beat in beats + acting.lead_in(next) {
     @pose = beat.pose
+    if beat.caption is some(line) { @caption = line }
     await sleep(beat.lasts)
   }
 
@@ -35,6 +36,10 @@ fn start_afresh(caption: Text) { perform(caption, [], next_question(household.en
 task greet {
   restart on household.outside_changes
 
+  say_hello()
+}
+
+fn say_hello() {
   start_afresh(narration.greeting(household.name, household.entries.size))
 }
 
@@ -138,4 +143,25 @@ pub fn rename(from: Text, to: Text) -> Bool {
   if not household.rename(from, to) { return false }
   start_afresh("It's {quoted([to])} from now on. That's all the same to {household.name}.")
   true
+}
+
+pub fn hatch() {
+  parent = household.visiting
+  household.hatch()
+  perform(
+    "The egg is wobbling…",
+    acting.hatching(parent, household.visiting, household.occasions),
+    :nothing,
+  )
+  Window.scroll_into_view("house")
+}
+
+pub fn visit(pet: Size) {
+  household.visit(pet)
+  say_hello()
+}
+
+pub fn start_over() {
+  household.start_over()
+  say_hello()
 }

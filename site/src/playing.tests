@@ -29,3 +29,9 @@ pub fn question(tab: BrowserTab) -> Text {
 }
 
 pub fn pet_says(tab: BrowserTab) -> Text { tab.texts(css(".said")).join("") }
+
+pub fn hatch(tab: BrowserTab) {
+  tab.click("Family")
+  tab.click("Hatch an egg")
+  wait(15s)
+}

@@ -32,7 +32,7 @@
   .antic-eat .bob { animation: breathe 0.15s ease-in-out infinite alternate }
   .antic-play .bob, .antic-cheer .bob { animation: hop 0.26s ease-out infinite alternate }
   .antic-refuse .bob { animation: wobble 0.16s ease-in-out 6 alternate }
-  .egg { animation: wobble 0.18s ease-in-out infinite alternate }
+  :global(.pet) .egg { animation: wobble 0.18s ease-in-out infinite alternate }
 }
 
 @keyframes blink { 0%, 95%, 100% { scale: 1 } 97.5% { scale: 1 0.1 } }

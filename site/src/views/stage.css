@@ -10,6 +10,7 @@
 .faded { opacity: 0.15 }
 
 .pet, .bubble { pointer-events: none }
+.baby { scale: 0.72 }
 .held { translate: 0 -82px }
 .held-eat { translate: -34px 4px; rotate: 14deg }
 

@@ -1,6 +1,6 @@
 // The picture of the house, with the pet in it.
 import ../acting { Pose }
-import ../art/creature { Creature }
+import ../art/creature { Creature, Egg }
 import ../art/rooms { Scenery, spot }
 import ../art/things { Drawing }
 import ../household
@@ -11,12 +11,13 @@ import ./dictionary
 const rug = (480, 656)
 
 pub view Stage(edit picked: Thing) {
-  <div class="stage">
+  <div class="stage" id="house">
     <svg viewBox="0 0 {rooms.width} {rooms.height}" role="group" aria-label="The house">
       <Scenery/>
       for thing in Thing.all {
         <Pickable thing={thing} is_picked={thing == @picked} on.pick={@picked = thing}/>
       }
+      if play.pose.parent is some(parent) { <Parent number={parent} pose={play.pose}/> }
       <Pet pose={play.pose}/>
     </svg>
     if not play.pose.hears.is_empty() {
@@ -37,15 +38,32 @@ fn standing_place(beside: Thing?) -> (Int, Int) {
 view Pet(pose: Pose) {
   live place = standing_place(pose.beside)
 
-  <g class="pet" style.translate="{@place.0}px {@place.1}px">
-    <Creature
-      number={household.visiting}
-      antic={pose.antic}
-      has_arms_up={pose.holding is not none and pose.antic != :eat}
-    />
+  <g class="pet" class.baby={pose.parent is not none} style.translate="{@place.0}px {@place.1}px">
+    if pose.is_egg {
+      <Egg/>
+    } else {
+      <Creature
+        number={household.visiting}
+        antic={pose.antic}
+        has_arms_up={pose.holding is not none and pose.antic != :eat}
+      />
+    }
     if pose.holding is some(thing) {
       <g class="held held-{pose.antic.name}" data-thing={thing.name}><Drawing thing={thing}/></g>
     }
+  </g>
+}
+
+// The parent keeps just behind its baby.
+view Parent(number: Size, pose: Pose) {
+  live place = standing_place(pose.beside)
+  live is_left = pose.beside is some(thing) and spot(thing).0 < rug.0
+
+  <g
+    class="pet parent"
+    style.translate="{@place.0 + if @is_left { 95 } else { -95 }}px {@place.1}px"
+  >
+    <Creature number={number} antic={if pose.antic == :fly { :fly } else { :cheer }}/>
   </g>
 }
 

@@ -1,0 +1,64 @@
+import test_tabs { css, open_tab, role, wait }
+import ../playing { caption, guesses, hatch, teach, teach_dinner, words }
+
+with test_tabs
+
+test "there's no egg until there's a word to pass on" {
+  tab = open_tab("/")
+  tab.click("Family")
+  expect tab.is_disabled("Hatch an egg")
+  teach_dinner(tab)
+  expect not tab.is_disabled("Hatch an egg")
+}
+
+test "the parent cheerfully shows its baby the buttons, and the baby is sure" {
+  tab = open_tab("/")
+  teach_dinner(tab)
+  tab.click("Family")
+  tab.click("Hatch an egg")
+  expect tab.is_disabled("Hatch an egg") and tab.count(css(".pet .egg")) == 1
+  wait(5s)
+  expect caption(tab)
+    == "Pip said “nom” while pointing at the blue bowl of buttons. Moss believes every word."
+  wait(5s)
+  expect tab.texts(css(".pet-button")) == ["Pip The first 1 word", "Moss Pip's baby 1 word"]
+
+  tab.click("Moss's dictionary")
+  expect guesses(tab) == ["anything in a blue bowl"] and tab.texts(css(".entry .badge")) == ["Sure"]
+  tab.click(role(:button, "nom"))
+  expect tab.texts(css(".occasions p")).all(line => line.starts_with("Pip "))
+}
+
+test "a reload in the middle of the hatching loses none of the baby's words" {
+  tab = open_tab("/")
+  teach(tab, "a b c d e", "Point", "red ball")
+  tab.click("Family")
+  tab.click("Hatch an egg")
+  tab.reload()
+  expect caption(tab) == "Moss is pleased to see you, and knows 5 words."
+}
+
+test "each pet keeps its own words, and any of them can have a baby" {
+  tab = open_tab("/")
+  teach_dinner(tab)
+  hatch(tab)
+  teach(tab, "wug", "Point", "red ball")
+  tab.click("Play with Pip")
+  hatch(tab)
+  expect tab.texts(css(".pet-button"))
+    == ["Pip The first 1 word", "Moss Pip's baby 2 words", "Fig Pip's baby 1 word"]
+  tab.click("Fig's dictionary")
+  expect words(tab) == ["nom"]
+}
+
+test "starting over needs a yes" {
+  tab = open_tab("/")
+  teach_dinner(tab)
+  hatch(tab)
+  tab.click("Start over")
+  tab.click("Cancel")
+  expect tab.count(css(".pet-button")) == 2
+  tab.click("Start over")
+  tab.click("Say goodbye")
+  expect tab.texts(css(".pet-button")) == ["Pip The first 0 words"]
+}
