@@ -5,6 +5,7 @@ import ../household
 import ../play
 import ../rules/diary
 import ../rules/family { Pet, pet_name }
+import ./family_words { FamilyWords }
 
 pub view FamilyAlbum() {
   <div class="album">
@@ -14,6 +15,7 @@ pub view FamilyAlbum() {
       }
     </ul>
     <Nest/>
+    if household.pets.size > 1 { <FamilyWords/> }
     <button class="ghost small" on.click={ask_to_start_over()}>"Start over"</button>
   </div>
 }

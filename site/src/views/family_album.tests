@@ -51,6 +51,21 @@ test "each pet keeps its own words, and any of them can have a baby" {
   expect words(tab) == ["nom"]
 }
 
+test "the family's words show who has kept a misunderstanding, and who has been put right" {
+  tab = open_tab("/")
+  teach_dinner(tab)
+  hatch(tab)
+  hatch(tab)
+  expect tab.texts(css(".shared-word dd")) == ["Pip, Moss, Fig: anything in a blue bowl"]
+
+  teach(tab, "wug", "Point", "red ball")
+  tab.click("Play with Pip")
+  teach(tab, "nom", "Feed", "red apple")
+  expect tab.texts(css(".shared-word dt")) == ["nom", "wug"]
+  expect tab.texts(css(".shared-word dd"))
+    == ["Pip: eating any food", "Moss, Fig: anything in a blue bowl", "Fig: any red ball"]
+}
+
 test "starting over needs a yes" {
   tab = open_tab("/")
   teach_dinner(tab)
