@@ -1,6 +1,6 @@
 @import "stet/look";
 
-@palette { color: #8b4fd1; gray: warm }
+@palette { color: #8b4fd1 }
 
 :root {
   --ink: #3d2c45;
@@ -17,7 +17,7 @@ html, body { background: var(--paper) }
 /* The house is as wide as it can be while the controls under it stay on the screen. */
 .home {
   display: grid;
-  grid-template-columns: minmax(0, max(40rem, (100dvh - 17.5rem) * 1000 / 680)) minmax(21rem, 30rem);
+  grid-template-columns: minmax(0, max(40rem, (100dvh - 18rem) * 1000 / 680)) minmax(21rem, 30rem);
   justify-content: center;
   gap: 0.6rem 1.25rem;
   padding: 0.75rem 1.25rem 1rem;
@@ -33,6 +33,13 @@ html, body { background: var(--paper) }
   border: 2px solid var(--edge);
   border-radius: 1.25rem;
   background: var(--sheet);
+}
+
+aside [role="tablist"] { margin-bottom: 0.75rem; font-size: 1.05rem }
+
+/* The house stays in view while a long dictionary scrolls past it. */
+@media (min-width: 60.01rem) and (min-height: 44rem) {
+  .play { position: sticky; top: 0.5rem }
 }
 
 @media (max-width: 60rem) {

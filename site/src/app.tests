@@ -12,7 +12,7 @@ test "one thing in the house is picked at a time" {
 
 test "dinner seems to mean anything in a blue bowl, and the dictionary shows the leaps" {
   tab = open_tab("/")
-  expect tab.is_visible("No words yet")
+  expect tab.is_visible("No words yet.")
   teach_dinner(tab)
   expect words(tab) == ["nom"] and guesses(tab) == ["anything in a blue bowl"]
   expect tab.count(css(".entry .picture")) == 4 and tab.count(css(".entry .leap")) == 2
@@ -77,4 +77,30 @@ test "two tabs teach the same pet, and neither loses a lesson" {
   teach(first, "zib", "Point", "red duck")
   expect words(first) == ["zib", "wug", "nom"] and words(second) == words(first)
   expect caption(second) == "Pip is pleased to see you, and knows 3 words."
+}
+
+test "the tips stay through the first lessons, and go once there are four words" {
+  tab = open_tab("/")
+  teach_dinner(tab)
+  expect tab.is_visible("Try a word for dinner")
+  teach(tab, "a b c", "Point", "red ball")
+  expect not tab.is_visible("Try a word for dinner")
+}
+
+test "the longest phrase fits on a phone, and the buttons stay put when a question comes" {
+  tab = open_tab("/")
+  tab.resize(360, 740)
+  teach(tab, "nom", "Feed", "blue bowl of kibble")
+  before = tab.bounding_box("Feed")
+  wait(5s)
+  expect tab.is_visible("Yes") and tab.bounding_box("Feed") == before
+
+  teach(
+    tab,
+    ["a", "b", "c", "d", "e", "f"].map(end => "w".repeat(15) + end).join(" "),
+    "Play",
+    "blue ball",
+  )
+  wait(1s)
+  expect not tab.overflows_horizontally(css("html"))
 }

@@ -24,3 +24,9 @@ p { margin: 0 }
 .yes { background: #a9e6b0 }
 .no { background: #ffc4bd }
 .yes:hover, .no:hover { filter: brightness(0.95) }
+
+@media (max-width: 40rem) {
+  .conversation { --picture-size: 3.25rem; --portrait-size: 3.25rem; min-height: 11rem; align-content: center }
+  .answers { flex-basis: 100% }
+  .answers button { flex: 1 }
+}

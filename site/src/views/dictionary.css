@@ -19,9 +19,18 @@
 
 .grounds { margin: 0.4rem 0 0; color: var(--primary-text); font-size: 0.85rem }
 .guess { margin: 0 0 0.5rem }
-.pictures { display: flex; flex-wrap: wrap; gap: 0.25rem }
+.pictures { --picture-size: 3.1rem; display: flex; flex-wrap: wrap; gap: 0.25rem }
 .legend { margin: 0.75rem 0.25rem 0; color: var(--muted-foreground); font-size: 0.85rem }
 
-.first-steps { padding: 1.25rem; border: 2px dashed var(--edge); border-radius: 1rem }
-.first-steps h2 { margin: 0 0 0.5rem; font: italic 700 1.4rem var(--font-words) }
-.first-steps ol { display: grid; gap: 0.5rem; margin: 0.75rem 0 0; padding-left: 1.4rem }
+.no-words { display: flex; align-items: center; gap: 0.85rem; padding: 0.5rem 0.25rem }
+.no-words p { margin: 0 }
+
+.blank {
+  flex: none;
+  width: 3.5rem;
+  border-radius: 0.8rem;
+  color: var(--muted-foreground);
+  background: var(--edge);
+  font: italic 700 2rem / 3.5rem var(--font-words);
+  text-align: center;
+}

@@ -3,6 +3,7 @@ import ../art/things { Picture }
 import ../household
 import ../rules/diary { Entry }
 import ../wording { certainty_text, meaning_text, scene_text }
+import ./tips { Tips }
 import ./word_page { WordPage }
 
 // The word that's under the pointer, whose things are lit up in the house.
@@ -22,7 +23,10 @@ pub view Dictionary() {
   }
 
   if household.entries.is_empty() {
-    <FirstSteps/>
+    <div class="no-words">
+      <span class="blank" aria-hidden="true">"?"</span>
+      <p><b>"No words yet."</b> " Each one that {household.name} picks up will be drawn here."</p>
+    </div>
   } else {
     <ul class="entries">
       for entry in @latest_first key entry.word {
@@ -33,21 +37,10 @@ pub view Dictionary() {
       "A dashed picture is a leap: {household.name} has never heard the word used for it."
     </p>
   }
+  if household.entries.size < 4 and household.pets.size == 1 { <Tips/> }
   if @open_entry is some(entry) {
     <WordPage entry={entry} on.close={@opened = none} on.rename={@opened = value}/>
   }
-}
-
-view FirstSteps() {
-  <div class="first-steps">
-    <h2>"No words yet"</h2>
-    <p>"Every word that {household.name} picks up will be drawn here. Try a word for dinner:"</p>
-    <ol>
-      <li>"Make one up, such as " <i>"nom"</i> ", and press " <b>"Feed"</b> "."</li>
-      <li>"Pick the bowl of fish, and " <b>"Feed"</b> " again."</li>
-      <li>"Press " <b>"Fetch it"</b> ", and see what turns up for dinner."</li>
-    </ol>
-  </div>
 }
 
 view Card(entry: Entry, on.open) {

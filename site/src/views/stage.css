@@ -11,7 +11,7 @@
 
 .pet, .bubble { pointer-events: none }
 .baby { scale: 0.72 }
-.held { translate: 0 -82px }
+.held { translate: 0 -82px; filter: drop-shadow(0 0 2px white) drop-shadow(0 0 7px white) }
 .held-eat { translate: -34px 4px; rotate: 14deg }
 
 .bubble {
