@@ -24,6 +24,7 @@ html, body { background: var(--paper) }
 }
 
 .home > header { grid-column: 1 / -1; display: flex; flex-wrap: wrap; align-items: baseline; gap: 0 1rem }
+.home > .alert { grid-column: 1 / -1 }
 .home > header h1 { margin: 0; font: italic 700 1.7rem var(--font-words) }
 .home > header p { margin: 0; color: var(--muted-foreground) }
 

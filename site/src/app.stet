@@ -8,6 +8,9 @@ import ./views/family_album { FamilyAlbum }
 import ./views/stage { Stage }
 import ./views/talk_bar { TalkBar }
 
+// No handler can wipe the family without asking.
+claim before household.start_over() { dialog.confirm returned true }
+
 view Page() {
   var picked = Thing.kibble
 
@@ -16,6 +19,11 @@ view Page() {
       <h1>"The Very Literal Pet"</h1>
       <p>"Teach it your own words, then find out what it thinks they mean."</p>
     </header>
+    if household.is_unreadable {
+      <p class="alert warning" role="alert">
+        "The pets that were saved here couldn't be read, so this is a new one."
+      </p>
+    }
     <section class="play" aria-label="Play">
       <Stage picked={edit @picked}/>
       <Conversation picked={@picked}/>
@@ -37,7 +45,10 @@ view Books() {
       aria-label="Books"
       items={Book.all}
       selected={@open}
-      on.select={@open = value}
+      on.select={
+        @open = value
+        dictionary.clear_spotlight()
+      }
     >
       view label(book) {
         match book {

@@ -104,3 +104,12 @@ test "the longest phrase fits on a phone, and the buttons stay put when a questi
   wait(1s)
   expect not tab.overflows_horizontally(css("html"))
 }
+
+test "a save that can't be read is owned up to, and the new pet works" {
+  tab = open_tab("/")
+  tab.store(:local, "family", `{"pets":[],"visiting":3}`)
+  tab.reload()
+  expect tab.has_text(role(:alert), "couldn't be read")
+  teach_dinner(tab)
+  expect words(tab) == ["nom"] and not tab.is_visible(role(:alert))
+}

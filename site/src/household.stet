@@ -8,6 +8,7 @@ pub var outside_changes = 0
 
 live store = storage.slot("family", Family(), on.outside_change: @outside_changes += 1)
 
+pub live is_unreadable = @store.is_unreadable
 pub live pets = @store.value.pets
 pub live visiting = @store.value.visiting
 pub live name = pet_name(@visiting)

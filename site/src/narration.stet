@@ -1,6 +1,7 @@
 // The sentences under the house, which say what has just happened.
 import ./rules/diary { Entry }
 import ./rules/errands { Wish }
+import ./rules/guess { agrees }
 import ./rules/house { Thing }
 import ./wording { meaning_text, quoted }
 
@@ -26,6 +27,10 @@ pub fn progress(name: Str, words: [Text], before: [Entry], after: [Entry]) -> Te
   }
 
   if earlier.guess() != entry.guess() { return "Oh! Now {name} thinks that {word} means {guess}." }
+  if entry.clues.last() is some(latest) and not agrees(entry.guess(), latest) {
+    return "Hmm. That goes against what {name} has been told before, so {word} still seems to mean {guess}. Keep at it!"
+  }
+
   "{name} still thinks that {word} means {guess}."
 }
 

@@ -10,6 +10,8 @@ import ./word_page { WordPage }
 var hovered: Text? = none
 pub live spotlight = household.entries.first_where(entry => entry.word == @hovered)?.guess()
 
+pub fn clear_spotlight() { @hovered = none }
+
 pub view Dictionary() {
   var opened: Text? = none
   live latest_first = household.entries.sorted_by(entry => -(entry.clues.last()?.occasion else 0))
@@ -47,7 +49,7 @@ view Card(entry: Entry, on.open) {
   <li
     class="entry"
     on.pointerenter={if not event.touch { @hovered = entry.word }}
-    on.pointerleave={@hovered = none}
+    on.pointerleave={clear_spotlight()}
   >
     <header>
       <h3>
@@ -55,7 +57,7 @@ view Card(entry: Entry, on.open) {
           class="plain"
           aria-haspopup="dialog"
           on.click={
-            @hovered = none
+            clear_spotlight()
             on.open()
           }
         >

@@ -29,6 +29,30 @@ test "the parent cheerfully shows its baby the buttons, and the baby is sure" {
   expect tab.texts(css(".occasions p")).all(line => line.starts_with("Pip "))
 }
 
+test "a baby takes some convincing, and says so" {
+  tab = open_tab("/")
+  teach_dinner(tab)
+  hatch(tab)
+  teach(tab, "nom", "Feed", "green cup of milk")
+  expect caption(tab).starts_with("Hmm. That goes against what Moss has been told before")
+  for food in [
+    "red apple",
+    "yellow apple",
+    "green apple",
+    "red bowl of noodles",
+    "yellow cup of cocoa",
+  ] {
+    teach(tab, "nom", "Feed", food)
+  }
+
+  tab.click("Moss's dictionary")
+
+  // It isn't about eating, since Pip used the word for food that was only being held up.
+  expect guesses(tab) == ["any food"]
+  tab.click(role(:button, "nom"))
+  expect tab.is_visible("Pip agreed that the blue bowl of kibble is “nom”.")
+}
+
 test "a reload in the middle of the hatching loses none of the baby's words" {
   tab = open_tab("/")
   teach(tab, "a b c d e", "Point", "red ball")
