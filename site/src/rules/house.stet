@@ -51,3 +51,7 @@ pub Scene is Json
 // Pointing comes first, so a search that takes the first match prefers the plainest scene.
 pub const scenes: List<Scene> =
   Deed.all.flat_map(deed => Thing.all.map(thing => Scene { deed, thing }))
+
+test "every scene is listed" (deed: Deed, thing: Thing) {
+  expect scenes.has(Scene { deed, thing }) and scenes.size == 3 * 24
+}
