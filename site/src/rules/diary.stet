@@ -35,17 +35,18 @@ pub fn vocabulary(diary: [Occasion]) -> List<Text> {
     }
   }
 
-  without_repeats(diary.flat_map(occasion => if occasion.telling == :said {
-    occasion.words
-  } else {
-    []
-  }))
+  without_repeats(diary.flat_map(words_said))
+}
+
+fn words_said(occasion: Occasion) -> List<Text> {
+  if occasion.telling == :said { occasion.words } else { [] }
 }
 
 pub spec fn spoken_words(diary: [Occasion]) -> [Text] {
   diary.flat_map(occasion => if occasion.telling == :said { occasion.words } else { [] })
 }
 
+// The words, with each kept only where it first appears.
 pub spec fn firsts(words: [Text]) -> [Text] {
   last = words.last() else return []
   earlier = firsts(words[..words.size - 1])
@@ -72,6 +73,7 @@ pub spec fn is_real(clue: Clue, diary: [Occasion], word: Text) -> Bool {
     and clue.applies == (occasion.telling != :no)
 }
 
+// The same list as `clues_about` makes, in a form that suits a proof by induction.
 pub spec fn clues_in(diary: [Occasion], word: Text) -> [Clue] {
   last = diary.last() else return []
   earlier = clues_in(diary[..diary.size - 1], word)

@@ -75,9 +75,7 @@ proof fn same_words_spoken(diary: [Occasion], renaming: Renaming) {
   if diary.size > 0 {
     spec earlier = diary[..diary.size - 1]
     same_words_spoken(earlier, renaming)
-    prove renamed(diary, renaming)[..diary.size - 1] == renamed(earlier, renaming)
     spoken_last(diary)
-    spoken_last(renamed(diary, renaming))
   }
 }
 

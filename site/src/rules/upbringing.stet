@@ -16,11 +16,9 @@ pub fn bring_up(parent: [Occasion]) -> List<Occasion> {
   entries = dictionary(parent)
   var baby = List<Occasion>()
   for at, entry in entries {
+    // Teaching one word leaves the earlier ones as they were learned.
     invariant every done in entries[..at] { has_learned(baby, done) }
     invariant every other in entries { is_true_to(baby, other) }
-    invariant every occasion in baby {
-      every word in occasion.words { has_heard(parent, word) }
-    }
 
     teach(edit baby, entry)
   }
@@ -59,9 +57,6 @@ fn teach(edit baby: List<Occasion>, taught: Entry) {
   baby.push(lesson(taught, :said, proudest_example(taught)))
   loop {
     invariant is_true_to(baby, taught) and only_adds(old baby, baby, taught.word)
-    invariant every other: Text {
-      if other != taught.word { clues_in(baby, other) == clues_in(old baby, other) }
-    }
 
     learned = look_up(baby, taught.word) else panic("the baby has just heard this word")
     proof consistent_teaching_works(taught.guess(), learned.clues)
