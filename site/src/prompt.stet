@@ -14,6 +14,17 @@ pub type Prompt =
 
 // A pet asks about the words that it has just heard, and then about its newest doubts.
 pub fn next_question(entries: [Entry], just_heard: [Text]) -> Prompt {
+  claim (result is :question(..)) == entries.any(entry => entry.tied.size > 1)
+  claim if result is :question(word, asked) {
+    any entry in entries {
+      entry.word == word
+        and entry.tied.has(asked.if_yes)
+        and entry.tied.has(asked.if_no)
+        and asked.if_yes.fits(asked.scene)
+        and not asked.if_no.fits(asked.scene)
+    }
+  }
+
   doubted = entries.filter(entry => not entry.is_sure()).reversed()
   entry = (doubted.first_where(entry => just_heard.has(entry.word)) else doubted.first())
     else return :nothing
