@@ -69,10 +69,19 @@ pub fn send_fetching(words: List<Text>) {
 
 fn luck() -> u32 { u32(Random.below(1 << 32)) }
 
+// On a phone the house is off the top of the screen, and a dialog that's closing would pull the
+// page back to the dictionary.
+action show_house() {
+  restart if running
+
+  await next_draw()
+  Window.scroll_into_view("house")
+}
+
 pub fn invite_question(word: Text) {
-  perform("{household.name} looks for a good example.", [], next_question(household.entries, [
-    word,
-  ]))
+  next = next_question(household.entries, [word])
+  perform("{household.name} looks for a good example.", [], next)
+  show_house()
 }
 
 pub fn answer(is_yes: Bool) {
@@ -81,11 +90,8 @@ pub fn answer(is_yes: Bool) {
     :question(word, asked) => take_answer(asked.scene, [word], is_yes)
     :fetched(scene, words) if is_yes or words.size == 1 => take_answer(scene, words, is_yes)
     :fetched(scene, words) => {
-      perform(
-        "{household.name} wonders which word it got wrong.",
-        [],
-        word_by_word(scene, words) else :nothing,
-      )
+      next = word_by_word(scene, words) else :nothing
+      perform("{household.name} wonders which word it got wrong.", [], next)
     }
     :which_word(scene, word, later) =>
       take_answer(scene, [word], is_yes, word_by_word(scene, later))
@@ -148,12 +154,9 @@ pub fn rename(from: Text, to: Text) -> Bool {
 pub fn hatch() {
   parent = household.visiting
   household.hatch()
-  perform(
-    "The egg is wobbling…",
-    acting.hatching(parent, household.visiting, household.occasions),
-    :nothing,
-  )
-  Window.scroll_into_view("house")
+  beats = acting.hatching(parent, household.visiting, household.occasions)
+  perform("The egg is wobbling…", beats, :nothing)
+  show_house()
 }
 
 pub fn visit(pet: Size) {

@@ -43,6 +43,16 @@ test "the pet can be invited to ask about an older word" {
   expect not tab.is_visible(css(".belief")) and question(tab).ends_with("“nom”?")
 }
 
+test "on a phone, inviting a question brings the house back into view" {
+  tab = open_tab("/")
+  tab.resize(390, 700)
+  teach(tab, "a b c d e f", "Point", "red ball")
+  tab.click(role(:button, "f"))
+  tab.click("Let Pip ask about “f”")
+  wait(3s)
+  expect tab.bounding_box(css(".stage")).y > -1.0
+}
+
 test "resting on a word lights up its things in the house" {
   tab = open_tab("/")
   teach_dinner(tab)
