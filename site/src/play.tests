@@ -15,6 +15,7 @@ test "torn between two meanings, the pet holds up a thing that only one of them 
   expect question(tab) == "Pip holds up the blue bowl of kibble. Is this “wug”?"
   expect tab.texts(css(".hint em")) == ["anything at all", "any ball"]
   expect held(tab) == "kibble" and pet_says(tab) == "wug?"
+  expect tab.attribute(css(".conversation .picture"), "aria-label") == "the blue bowl of kibble"
 
   tab.click("No")
   expect caption(tab) == "Aha! Pip is now sure that “wug” means any ball."
@@ -34,7 +35,9 @@ test "answering its questions clears up the business of the blue bowls" {
   tab = open_tab("/")
   teach_dinner(tab)
   while question(tab) != "" {
-    tab.click(if question(tab).contains("nibbles") { "Yes" } else { "No" })
+    is_eating = question(tab).contains("nibbles")
+    expect is_eating == (tab.count(css(".pet .antic-eat")) == 1)
+    tab.click(if is_eating { "Yes" } else { "No" })
   }
 
   expect guesses(tab) == ["eating anything"]
@@ -168,6 +171,8 @@ test "it takes whatever it literally asked for" {
   expect question(tab) == "Pip is hungry, and asks for “yum”."
   give(tab, "green bear")
   expect caption(tab).ends_with(", but did ask for “yum”. The green bear it is.")
+  wait(2s)
+  expect held(tab) == "green_bear"
 }
 
 test "left alone for half a minute, it speaks up by itself" {

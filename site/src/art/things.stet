@@ -1,5 +1,6 @@
 // Drawings of the things. Each stands on the origin, and is about 60 units across.
 import ../rules/house { Scene, Thing }
+import ../wording { scene_text }
 
 pub view Drawing(thing: Thing) {
   <g
@@ -21,9 +22,11 @@ pub view Drawing(thing: Thing) {
 }
 
 // A small picture of a scene, with a badge for eating or playing.
-pub view Picture(scene: Scene, label: Str, is_leap: Bool = false) {
-  <svg class="picture" class.leap={is_leap} viewBox="-42 -74 84 84" role="img" aria-label={label}>
-    <title>{label}</title>
+pub view Picture(scene: Scene, is_leap: Bool = false) {
+  live label = if is_leap { "{scene_text(scene)} (a leap)" } else { scene_text(scene) }
+
+  <svg class="picture" class.leap={is_leap} viewBox="-42 -74 84 84" role="img" aria-label={@label}>
+    <title>{@label}</title>
     <Drawing thing={scene.thing}/>
     if scene.deed != :point {
       <g class="deed-badge" transform="translate(26 -58)">

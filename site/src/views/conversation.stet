@@ -5,7 +5,7 @@ import ../household
 import ../play
 import ../rules/errands { Wish }
 import ../rules/house { Scene, Thing }
-import ../wording { doing_text, meaning_text, quoted, scene_text }
+import ../wording { doing_text, meaning_text, quoted }
 
 pub view Conversation(picked: Thing) {
   <div class="conversation" role="status" tabindex="-1">
@@ -30,7 +30,7 @@ pub view Conversation(picked: Thing) {
 }
 
 view IsThis(word: Text, scene: Scene, children: view()) {
-  <Picture scene={scene} label={scene_text(scene)}/>
+  <Picture scene={scene}/>
   <div class="prompt">
     <p class="question">
       "{household.name} {doing_text(scene)}. Is this " <b>{quoted([word])}</b> "?"
@@ -44,7 +44,7 @@ view Fetched(scene: Scene, words: List<Text>) {
   live entries = household.known(words)
   live fits_all = @entries.all(entry => entry.guess().fits(scene))
 
-  <Picture scene={scene} label={scene_text(scene)}/>
+  <Picture scene={scene}/>
   <div class="prompt">
     <p class="question">
       "{household.name} proudly {doing_text(scene)}. Is this " <b>{quoted(words)}</b> "?"

@@ -2,7 +2,7 @@
 import ../art/things { Picture }
 import ../household
 import ../rules/diary { Entry }
-import ../wording { certainty_text, meaning_text, scene_text }
+import ../wording { certainty_text, meaning_text }
 import ./tips { Tips }
 import ./word_page { WordPage }
 
@@ -77,11 +77,7 @@ pub view Pictures(entry: Entry) {
   <div class="pictures">
     for scene in entry.guess().examples() key scene.thing {
       is_leap = not entry.clues.any(clue => clue.applies and clue.scene.thing == scene.thing)
-      <Picture
-        scene={scene}
-        label="{scene_text(scene)}{if is_leap { " (a leap)" } else { "" }}"
-        is_leap={is_leap}
-      />
+      <Picture scene={scene} is_leap={is_leap}/>
     }
   </div>
 }

@@ -20,6 +20,7 @@ test "the parent cheerfully shows its baby the buttons, and the baby is sure" {
   wait(5s)
   expect caption(tab)
     == "Pip said “nom” while pointing at the blue bowl of buttons. Moss believes every word."
+  expect tab.count(css(".parent .coat-0")) == 1 and tab.count(css(".baby .coat-1")) == 1
   wait(5s)
   expect tab.texts(css(".pet-button")) == ["Pip The first 1 word", "Moss Pip's baby 1 word"]
 

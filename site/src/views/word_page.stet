@@ -8,7 +8,7 @@ import ../rules/diary { Entry }
 import ../rules/guess { Clue, agrees }
 import ../rules/meaning { Meaning }
 import ../rules/phrase { read_phrase }
-import ../wording { meaning_text, occasion_text, quoted, scene_text }
+import ../wording { meaning_text, occasion_text, quoted }
 import ./dictionary { Pictures }
 
 pub view WordPage(entry: Entry, on.close, on.rename: Text) {
@@ -56,7 +56,7 @@ view Reason(clue: Clue, guess: Meaning) {
   occasion = household.occasions.get(clue.occasion) else return
 
   <li class.denied={not clue.applies}>
-    <Picture scene={clue.scene} label={scene_text(clue.scene)}/>
+    <Picture scene={clue.scene}/>
     <p>
       {occasion_text(occasion, household.parent_name)}
       if not agrees(guess, clue) {

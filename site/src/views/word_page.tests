@@ -34,6 +34,18 @@ test "an occasion that the guess goes against is marked" {
   expect tab.count(css(".occasions .warning")) == 1
 }
 
+test "a thing that the pet was told no about is still a leap" {
+  tab = open_tab("/")
+  teach(tab, "whee", "Play", "red ball")
+  teach(tab, "whee", "Play", "green ball")
+  teach(tab, "whee", "Play", "green cup of milk")
+  expect question(tab) == "Pip holds up the blue bowl of kibble. Is this “whee”?"
+  tab.click("No")
+  expect tab.attribute(css(".entry .picture:first-child"), "aria-label")
+    == "playing with the blue bowl of kibble (a leap)"
+  expect tab.count(css(".entry .leap")) == 21
+}
+
 test "the pet can be invited to ask about an older word" {
   tab = open_tab("/")
   teach_dinner(tab)
