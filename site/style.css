@@ -7,13 +7,15 @@
   --paper: light-dark(#fdf6ea, #201a27);
   --sheet: light-dark(#fffdf9, #2c2435);
   --edge: light-dark(#e9dbc4, #463a52);
-  --secondary: light-dark(#f4ead9, #3f344b);
   --radius: 0.75rem;
   --font-sans: ui-rounded, "Nunito", "Quicksand", "Trebuchet MS", system-ui, sans-serif;
   --font-words: "Iowan Old Style", "Palatino Linotype", Georgia, serif;
 }
 
 html, body { background: var(--paper) }
+
+/* Only buttons get this color, since it suits their text but not everything else in the palette. */
+button { --secondary: light-dark(#f4ead9, #463a52) }
 
 /* The house is as wide as it can be while the controls under it stay on the screen. */
 .home {
