@@ -161,6 +161,24 @@ test "it asks in your words, and keeps asking until it gets what they mean" {
   expect held(tab) == "yellow_duck"
 }
 
+test "the caption and the bubble both blame the word that the gift doesn't fit" {
+  tab = open_tab("/")
+  teach_red_and_ball(tab)
+
+  // What it wishes for is luck, and only the red ball takes both words.
+  for _ in 0..40 {
+    tab.click("What do you want?")
+    if question(tab).ends_with("“wug zib”.") { break }
+  }
+
+  for (thing, word) in [("red boot", "wug"), ("blue ball", "zib")] {
+    expect question(tab) == "Pip wants to play, and asks for “wug zib”."
+    give(tab, thing)
+    expect caption(tab) == "Pip doesn't think that the {thing} is “{word}”."
+    expect pet_says(tab) == "{word}!"
+  }
+}
+
 test "it takes whatever it literally asked for" {
   tab = open_tab("/")
   teach(tab, "yum", "Feed", "red apple")

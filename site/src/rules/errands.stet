@@ -89,7 +89,11 @@ pub type Reaction = just_right | near_enough | refused(word: Text)
 pub fn Wish.react(self, offered: Thing) -> Reaction {
   spec given = Scene { deed: @scene.deed, thing: offered }
   claim (result is :refused(_)) == @words.any(entry => not entry.guess().fits(given))
-  claim if result is :refused(word) { @words.any(entry => entry.word == word) }
+  claim if result is :refused(word) {
+    @words.any(entry => entry.word == word and not entry.guess().fits(given))
+  }
+
+  claim if result is not :refused(_) { (result == :just_right) == (offered == @scene.thing) }
 
   scene = Scene { ..@scene, thing: offered }
   if @words.first_where(entry => not entry.guess().fits(scene)) is some(unmet) {
@@ -97,4 +101,14 @@ pub fn Wish.react(self, offered: Thing) -> Reaction {
   }
 
   if offered == @scene.thing { :just_right } else { :near_enough }
+}
+
+// A wish can always be granted, and a refusal never sends the person after the wrong word: the one
+// that's blamed is a word that the pet has heard, and doesn't use for the gift.
+pub proof fn wishes_are_fair(diary: [Occasion], luck: u32, offered: Thing) {
+  claim if wish(diary, luck) is some(wished) { wished.react(wished.scene.thing) == :just_right }
+  claim if wish(diary, luck) is some(wished) and wished.react(offered) is :refused(word) {
+    look_up(diary, word) is some(entry)
+      and not entry.guess().fits(Scene { deed: wished.scene.deed, thing: offered })
+  }
 }

@@ -46,6 +46,13 @@ test "it takes the buttons, since it did ask for a blue bowl" {
   expect wished.react(:noodles) == :refused("nom")
 }
 
+test "a refusal blames the word that doesn't fit, wherever it comes in the wish" {
+  wished = Wish { scene: Scene { deed: :play, thing: :red_ball }, words: dictionary(red_and_ball) }
+  expect wished.phrase() == ["zib", "wug"]
+  expect wished.react(:blue_ball) == :refused("zib")
+  expect wished.react(:red_boot) == :refused("wug")
+}
+
 test "a pet never refuses the thing that it wished for" (lessons: List<Lesson>, luck: u32) {
   wished = wish(diary_of(lessons), luck) else return
   expect wished.react(wished.scene.thing) == :just_right
