@@ -13,20 +13,44 @@ pub type Family { pub readonly pets: List<Pet>, pub readonly visiting: Size }
   claim every at in 0..@pets.size {
     if @pets[at].parent is some(parent) { parent < at }
   }
+  // No change loses a pet or gives it another parent, including one that's added later.
+  claim every method {
+    @pets.size >= old @pets.size
+      and every at in 0..old @pets.size { @pets[at].parent == (old @pets)[at].parent }
+  }
+  // Only a new spelling reaches the pets that aren't out.
+  claim every method except [rename] {
+    every at in 0..old @pets.size { at == old @visiting or @pets.get(at) == (old @pets)[at] }
+  }
 
 pub Family is Json
 
-pub fn Family.new() -> Family { Family { pets: [Pet {}], visiting: 0 } }
+pub fn Family.new() -> Family {
+  claim result.pets.size == 1 and result.pets[0].diary.is_empty()
+
+  Family { pets: [Pet {}], visiting: 0 }
+}
 
 pub fn Family.pet(self) -> read Pet { @pets[@visiting] }
 
 pub fn Family.visit(edit self, pet: Size) {
+  claim @pets == old @pets
+  claim @visiting == if pet < @pets.size { pet } else { old @visiting }
+
   if pet < @pets.size { @visiting = pet }
 }
 
-pub fn Family.hear(edit self, occasion: Occasion) { @pets[@visiting].diary.push(occasion) }
+pub fn Family.hear(edit self, occasion: Occasion) {
+  claim @visiting == old @visiting and @pets.size == old @pets.size
+  claim @pets[@visiting].diary == old @pet().diary + [occasion]
+
+  @pets[@visiting].diary.push(occasion)
+}
 
 pub fn Family.forget(edit self, occasion: Int) {
+  claim @visiting == old @visiting and @pets.size == old @pets.size
+  claim @pets[@visiting].diary == without(old @pet().diary, occasion)
+
   @pets[@visiting].diary = without(@pet().diary, occasion)
 }
 

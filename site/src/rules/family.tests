@@ -18,6 +18,14 @@ test "only the pet that's out hears a word" {
   expect family.pets.map(words_of) == [["nom", "zib", "dax"], ["nom", "zib", "wug"]]
 }
 
+test "only the pet that's out forgets" {
+  var family = with_baby()
+  family.hear(said("wug", :play, :red_ball))
+  parent = copy family.pets[0]
+  family.forget(0)
+  expect family.pets[0] == parent and words_of(family.pets[1]) == ["zib", "wug"]
+}
+
 test "forgetting the last use of a word forgets the answers about it" {
   var family = Family()
   family.hear(said("nom zib", :feed, :kibble))
