@@ -29,9 +29,19 @@ pub fn best_meanings(clues: [Clue]) -> List<Meaning> {
 
   claim result.is_empty() == not clues.any(clue => clue.applies)
 
+  // A tie keeps the order of `meanings`, so the guess is the fussiest, and none is there twice.
+  claim result
+    == meanings.filter(meaning => has_grounds(meaning, clues) and is_unbeaten(meaning, clues))
+
   grounded = meanings.filter(meaning => has_grounds(meaning, clues))
   best = grounded.min_by(meaning => misses(meaning, clues)) else return []
   fewest = misses(best, clues)
+  proof filter_twice(
+    meanings,
+    meaning => has_grounds(meaning, clues),
+    meaning => misses(meaning, clues) == fewest,
+    meaning => has_grounds(meaning, clues) and is_unbeaten(meaning, clues),
+  )
   grounded.filter(meaning => misses(meaning, clues) == fewest)
 }
 
@@ -86,4 +96,10 @@ fn question_about(scene: Scene, tied: [Meaning]) -> Question? {
 
 fn unevenness(scene: Scene, tied: [Meaning]) -> Int {
   (2 * tied.count(meaning => meaning.fits(scene)) - tied.size).abs()
+}
+
+proof fn filter_twice<T: Exact>(xs: [T], f: fn(T) -> Bool, g: fn(T) -> Bool, both: fn(T) -> Bool) {
+  require every x in xs { both(x) == (f(x) and g(x)) }
+
+  claim identical(xs.filter(f).filter(g), xs.filter(both))
 }
