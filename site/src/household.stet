@@ -2,6 +2,7 @@
 import storage
 import ./rules/diary { Entry, Occasion, without_repeats }
 import ./rules/family { Family, pet_name }
+import ./rules/forgetting
 
 // Counts the changes that other tabs have made.
 pub var outside_changes = 0
@@ -30,6 +31,6 @@ pub fn rename(from: Text, to: Text) -> Bool { @store.change(it => it.rename(from
 
 // The words that the pet would no longer know if it forgot this occasion.
 pub fn words_resting_on(occasion: Int) -> List<Text> {
-  rest = family.without(@occasions, occasion)
+  rest = forgetting.without(@occasions, occasion)
   diary.vocabulary(@occasions).filter(word => not diary.has_heard(rest, word))
 }

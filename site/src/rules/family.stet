@@ -1,6 +1,7 @@
 // The pets, which are all that's saved.
 import json { Json }
-import ./diary { Occasion, has_heard }
+import ./diary { Occasion }
+import ./forgetting { without }
 import ./renaming { Renaming, renamed }
 import ./upbringing { bring_up }
 
@@ -52,16 +53,6 @@ pub fn Family.forget(edit self, occasion: Int) {
   claim @pets[@visiting].diary == without(old @pet().diary, occasion)
 
   @pets[@visiting].diary = without(@pet().diary, occasion)
-}
-
-// If that was the only time a word was said, the answers about it go too. They'd otherwise lie
-// hidden, and skew the word if it were ever taught again.
-pub fn without(diary: [Occasion], occasion: Int) -> List<Occasion> {
-  var rest = diary.list()
-  if 0 <= occasion < rest.size { rest.remove(occasion) }
-  rest
-    .map(kept => Occasion { ..kept, words: kept.words.filter(word => has_heard(rest, word)) })
-    .filter(kept => not kept.words.is_empty())
 }
 
 pub fn Family.hatch(edit self) {

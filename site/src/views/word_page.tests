@@ -1,5 +1,5 @@
 import test_tabs { css, open_tab, role, wait }
-import ../playing { guesses, pet_says, question, teach, teach_dinner, words }
+import ../playing { guesses, hatch, pet_says, question, teach, teach_dinner, words }
 
 with test_tabs
 
@@ -85,6 +85,24 @@ test "forgetting a slip puts the guess back" {
   tab.click(role(:button, "nom"))
   tab.double_click(css(".occasions li:first-child button"))
   expect guesses(tab) == ["anything in a blue bowl"] and tab.count(css(".occasions li")) == 2
+}
+
+test "what a baby forgets, its parent still knows" {
+  tab = open_tab("/")
+  teach_dinner(tab)
+  hatch(tab)
+  teach(tab, "wug", "Point", "red ball")
+  teach(tab, "wug", "Point", "green ball")
+  tab.click("Moss's dictionary")
+  tab.click(role(:button, "wug"))
+  tab.click(css(last_forget))
+  tab.click("Close")
+  expect guesses(tab) == ["any red ball", "anything in a blue bowl"]
+
+  tab.click("Family")
+  tab.click("Play with Pip")
+  tab.click("Pip's dictionary")
+  expect words(tab) == ["nom"] and tab.texts(css(".grounds")) == ["From 2 occasions ›"]
 }
 
 test "it asks before losing a word altogether, and the page doesn't come back" {

@@ -1,0 +1,140 @@
+// Taking an occasion out of a diary, and the proof that nothing else is lost with it.
+import ./diary { Occasion, has_heard, look_up, spoken_words }
+import ./meaning { Meaning, meanings }
+import ./vote { is_backed, the_vote_decides, votes_against, wins }
+
+// If that was the only time a word was said, the answers about it go too. They'd otherwise lie
+// hidden, and skew the word if it were ever taught again.
+pub fn without(diary: [Occasion], occasion: Int) -> List<Occasion> {
+  spec others = all_but(diary, occasion)
+  claim spoken_words(result) == spoken_words(others)
+  claim every word: Text {
+    history(result, word) == if spoken_words(others).has(word) { history(others, word) } else { [] }
+  }
+
+  var rest = diary.list()
+  if 0 <= occasion < rest.size { rest.remove(occasion) }
+  prove rest == others
+  trimmed =
+    rest.map(kept => Occasion { ..kept, words: kept.words.filter(word => has_heard(rest, word)) })
+  prove every word: Text { has_heard(rest, word) == spoken_words(rest).has(word) }
+  prove every at in 0..rest.size { is_trimmed(trimmed[at], rest[at], spoken_words(rest)) } by {
+    filter_same(rest[at].words, word => has_heard(rest, word), word => spoken_words(rest).has(word))
+  }
+
+  proof same_speech(trimmed, rest, spoken_words(rest))
+  prove every word: Text {
+    history(trimmed.filter(kept => not kept.words.is_empty()), word)
+      == if spoken_words(rest).has(word) { history(rest, word) } else { [] }
+  } by {
+    same_history(trimmed, rest, spoken_words(rest), word)
+  }
+
+  trimmed.filter(kept => not kept.words.is_empty())
+}
+
+pub spec fn all_but(diary: [Occasion], occasion: Int) -> [Occasion] {
+  if 0 <= occasion < diary.size { diary[..occasion] + diary[occasion + 1..] } else { diary }
+}
+
+// Each occasion of a word, in order, leaving out whatever else was said then.
+pub spec fn history(diary: [Occasion], word: Text) -> [Occasion] {
+  diary.filter(it => it.words.has(word)).map(it => Occasion { ..it, words: [] })
+}
+
+// A word that wasn't part of the forgotten occasion keeps its guess and its doubts.
+pub proof fn forgetting_spares_other_words(diary: [Occasion], occasion: Int, word: Text) {
+  require not (diary.get(occasion) is some(forgotten) and forgotten.words.has(word))
+
+  claim look_up(without(diary, occasion), word)?.tied == look_up(diary, word)?.tied
+
+  spec after = without(diary, occasion)
+  spec others = all_but(diary, occasion)
+  history_of_others(diary, occasion, word)
+  heard_in_history(diary, word)
+  heard_in_history(others, word)
+  heard_in_history(after, word)
+  if has_heard(diary, word) { history_decides(after, diary, word) }
+}
+
+proof fn history_of_others(diary: [Occasion], occasion: Int, word: Text) {
+  require not (diary.get(occasion) is some(forgotten) and forgotten.words.has(word))
+
+  claim history(all_but(diary, occasion), word) == history(diary, word)
+
+  if 0 <= occasion < diary.size {
+    prove diary == diary[..occasion] + [diary[occasion]] + diary[occasion + 1..]
+  }
+}
+
+proof fn heard_in_history(diary: [Occasion], word: Text) {
+  claim spoken_words(diary).has(word) == diary.any(it => it.telling == :said and it.words.has(word))
+  claim spoken_words(diary).has(word) == history(diary, word).any(it => it.telling == :said)
+}
+
+proof fn history_decides(one: [Occasion], another: [Occasion], word: Text) {
+  require history(one, word) == history(another, word)
+
+  claim look_up(one, word)?.tied == look_up(another, word)?.tied
+
+  the_vote_decides(one, word)
+  the_vote_decides(another, word)
+  heard_in_history(one, word)
+  heard_in_history(another, word)
+  prove every meaning in meanings {
+    votes_against(meaning, one, word) == votes_against(meaning, another, word)
+      and is_backed(meaning, one, word) == is_backed(meaning, another, word)
+  } by {
+    votes_in_history(meaning, one, word)
+    votes_in_history(meaning, another, word)
+  }
+
+  filter_same(
+    meanings,
+    meaning => wins(meaning, one, word),
+    meaning => wins(meaning, another, word),
+  )
+}
+
+proof fn votes_in_history(meaning: Meaning, diary: [Occasion], word: Text) {
+  claim votes_against(meaning, diary, word)
+    == history(diary, word).count(it => meaning.fits(it.scene) == (it.telling == :no))
+  claim is_backed(meaning, diary, word)
+    == history(diary, word).any(it => it.telling != :no and meaning.fits(it.scene))
+
+  if diary.size > 0 { votes_in_history(meaning, diary[..diary.size - 1], word) }
+}
+
+spec fn is_trimmed(after: Occasion, before: Occasion, known: [Text]) -> Bool {
+  (after.teacher, after.telling, after.scene) == (before.teacher, before.telling, before.scene)
+    and after.words == before.words.filter(word => known.has(word))
+}
+
+proof fn same_speech(trimmed: [Occasion], diary: [Occasion], known: [Text]) {
+  require trimmed.size == diary.size
+  require every at in 0..diary.size { is_trimmed(trimmed[at], diary[at], known) }
+  require every it in diary { it.telling != :said or it.words.all(word => known.has(word)) }
+
+  claim spoken_words(trimmed.filter(kept => not kept.words.is_empty())) == spoken_words(diary)
+
+  if diary.size > 0 {
+    spec last = diary.size - 1
+    same_speech(trimmed[..last], diary[..last], known)
+    prove trimmed == trimmed[..last] + [trimmed[last]] and diary == diary[..last] + [diary[last]]
+  }
+}
+
+proof fn same_history(trimmed: [Occasion], diary: [Occasion], known: [Text], word: Text) {
+  require trimmed.size == diary.size
+  require every at in 0..diary.size { is_trimmed(trimmed[at], diary[at], known) }
+
+  claim history(trimmed.filter(kept => not kept.words.is_empty()), word)
+    == if known.has(word) { history(diary, word) } else { [] }
+
+  if diary.size > 0 {
+    spec last = diary.size - 1
+    same_history(trimmed[..last], diary[..last], known, word)
+    prove trimmed == trimmed[..last] + [trimmed[last]] and diary == diary[..last] + [diary[last]]
+    prove trimmed[last].words.has(word) == (known.has(word) and diary[last].words.has(word))
+  }
+}
