@@ -118,6 +118,7 @@ pub fn dictionary(diary: [Occasion]) -> List<Entry> {
   claim every entry in result { has_heard(diary, entry.word) }
   claim every entry in result { look_up(diary, entry.word) == entry }
   claim every word in vocabulary(diary) { result.any(entry => entry.word == word) }
+  claim result.map(entry => entry.word) == vocabulary(diary)
 
   vocabulary(diary).filter_map(word => look_up(diary, word))
 }

@@ -1,8 +1,10 @@
 // The pets, which are all that's saved.
 import json { Json }
-import ./diary { Occasion }
+import ./diary { Occasion, dictionary }
 import ./forgetting { without }
-import ./renaming { Renaming, renamed }
+import ./renaming {
+  Renaming, is_respelled, is_translation, one_new_spelling, renamed, spelling_after,
+}
 import ./upbringing { bring_up }
 
 // `parent` is a place in the family's list.
@@ -66,14 +68,58 @@ pub fn Family.hatch(edit self) {
 // Renames a word for every pet. Returns false if the new spelling is taken, since two words would
 // then become one.
 pub fn Family.rename(edit self, from: Text, to: Text) -> Bool {
+  spec before = old @pets
+  claim result == (from == to or not has_word(before, to))
+  claim result or identical(self, old self)
+  claim @visiting == old @visiting and @pets.size == before.size
+  claim if result {
+    every at in 0..@pets.size { is_respelled(@pets[at].diary, before[at].diary, from, to) }
+  }
+
+  // No two words become one, even if no one pet has both.
+  claim every a: Text {
+    every b: Text {
+      if result and has_word(before, a) and has_word(before, b) and a != b {
+        spelling_after(a, from, to) != spelling_after(b, from, to)
+      }
+    }
+  }
+
+  // No pet's dictionary changes in anything but that spelling.
+  claim if result {
+    every at in 0..@pets.size {
+      is_translation(
+        dictionary(@pets[at].diary),
+        dictionary(before[at].diary),
+        word => spelling_after(word, from, to),
+      )
+    }
+  }
+
   if from != to and @pets.any(pet => pet.diary.any(occasion => occasion.words.has(to))) {
     return false
   }
 
   var renaming = Renaming()
   renaming[from] = to
+  prove every pet in @pets {
+    is_translation(
+      dictionary(renamed(pet.diary, renaming)),
+      dictionary(pet.diary),
+      word => spelling_after(word, from, to),
+    )
+  } by {
+    one_new_spelling(pet.diary, renaming, from, to)
+  }
+
   @pets = @pets.map(pet => Pet { ..pet, diary: renamed(pet.diary, renaming) })
   true
+}
+
+pub spec fn has_word(pets: [Pet], word: Text) -> Bool {
+  any pet in pets {
+    any occasion in pet.diary { occasion.words.has(word) }
+  }
 }
 
 const names: List<Text> = ["Pip", "Moss", "Fig", "Tuft", "Bean", "Juno", "Wisp", "Clover"]

@@ -1,5 +1,7 @@
 // Renaming words, and the proof that it changes nothing that a pet learns.
-import ./diary { Occasion, clues_in, firsts, has_heard, look_up, spoken_words, vocabulary }
+import ./diary {
+  Entry, Occasion, clues_in, dictionary, firsts, has_heard, look_up, spoken_words, vocabulary,
+}
 
 // Gives the new spelling of some words. The others stay as they are.
 pub type Renaming = Map<Text, Text>
@@ -54,6 +56,64 @@ pub proof fn renaming_keeps_the_vocabulary(diary: [Occasion], renaming: Renaming
 
   same_words_spoken(diary, renaming)
   same_firsts(spoken_words(diary), renaming, words)
+}
+
+// The two dictionaries differ in nothing but spelling.
+pub spec fn is_translation(after: [Entry], before: [Entry], spelling: fn(Text) -> Text) -> Bool {
+  after.size == before.size and every at in 0..before.size {
+    after[at].word == spelling(before[at].word)
+      and after[at].clues == before[at].clues
+      and after[at].tied == before[at].tied
+  }
+}
+
+pub proof fn renaming_keeps_the_dictionary(diary: [Occasion], renaming: Renaming, words: [Text]) {
+  require covers(words, diary) and is_consistent(renaming, words)
+
+  claim is_translation(
+    dictionary(renamed(diary, renaming)),
+    dictionary(diary),
+    word => respell(word, renaming),
+  )
+
+  renaming_keeps_the_vocabulary(diary, renaming, words)
+  spec before = dictionary(diary)
+  spec after = dictionary(renamed(diary, renaming))
+  prove after.size == before.size
+  prove every at in 0..before.size {
+    after[at].word == respell(before[at].word, renaming)
+      and after[at].clues == before[at].clues
+      and after[at].tied == before[at].tied
+  } by {
+    renaming_keeps_each_entry(diary, renaming, words, before[at].word)
+  }
+}
+
+// The Rename button changes one word. These say what that means without calling `respell` or
+// `renamed`, since the proofs above would still hold if those renamed nothing.
+pub spec fn spelling_after(word: Text, from: Text, to: Text) -> Text {
+  if word == from { to } else { word }
+}
+
+pub spec fn is_respelled(after: [Occasion], before: [Occasion], from: Text, to: Text) -> Bool {
+  after.size == before.size and every at in 0..before.size {
+    (after[at].teacher, after[at].telling, after[at].scene)
+        == (before[at].teacher, before[at].telling, before[at].scene)
+      and after[at].words == before[at].words.map(word => spelling_after(word, from, to))
+  }
+}
+
+pub proof fn one_new_spelling(diary: [Occasion], renaming: Renaming, from: Text, to: Text) {
+  require every word: Text { respell(word, renaming) == spelling_after(word, from, to) }
+  require from == to or not diary.any(occasion => occasion.words.has(to))
+
+  claim is_translation(
+    dictionary(renamed(diary, renaming)),
+    dictionary(diary),
+    word => spelling_after(word, from, to),
+  )
+
+  renaming_keeps_the_dictionary(diary, renaming, diary.flat_map(occasion => occasion.words))
 }
 
 proof fn same_clues(diary: [Occasion], renaming: Renaming, words: [Text], word: Text) {

@@ -162,3 +162,23 @@ test "a word can't be renamed to nothing, to two words, or to one that's taken" 
 
   expect words(tab) == ["zib", "wug"]
 }
+
+test "Rename reaches the pets that aren't out, and keeps clear of their words" {
+  tab = open_tab("/")
+  teach_dinner(tab)
+  hatch(tab)
+  teach(tab, "wug", "Point", "red ball")
+  tab.click("Play with Pip")
+  tab.click("Pip's dictionary")
+  tab.click(role(:button, "nom"))
+  tab.type("New spelling", "wug")
+  tab.click("Rename")
+  expect tab.texts(role(:alert)) == ["The family already has a word “wug”."]
+
+  tab.type("New spelling", "grub")
+  tab.click("Rename")
+  tab.click("Close")
+  tab.click("Family")
+  expect tab.texts(css(".shared-word"))
+    == ["grub Pip, Moss: anything in a blue bowl", "wug Moss: any red ball"]
+}
