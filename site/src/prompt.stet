@@ -3,6 +3,7 @@ import ./rules/diary { Entry }
 import ./rules/errands { Wish }
 import ./rules/guess { Question }
 import ./rules/house { Scene }
+import ./rules/renaming { is_translation }
 
 pub type Prompt =
   | nothing
@@ -15,6 +16,7 @@ pub type Prompt =
 // A pet asks about the words that it has just heard, and then about its newest doubts.
 pub fn next_question(entries: [Entry], just_heard: [Text]) -> Prompt {
   claim (result is :question(..)) == entries.any(entry => entry.tied.size > 1)
+  claim result is :question(..) | :nothing
   claim if result is :question(word, asked) {
     any entry in entries {
       entry.word == word
@@ -32,6 +34,53 @@ pub fn next_question(entries: [Entry], just_heard: [Text]) -> Prompt {
     entry.word,
     guess.question(entry.tied) else panic("no two meanings fit the same scenes"),
   )
+}
+
+// With new spellings, the pet asks about the same word, and holds up the same example.
+pub proof fn renaming_keeps_the_next_question(
+  after: [Entry],
+  before: [Entry],
+  spelling: pure fn(Text) -> Text,
+  just_heard: [Text],
+  heard_after: [Text],
+) {
+  require is_translation(after, before, spelling) and heard_after == just_heard.map(spelling)
+  require every entry in before {
+    every word in just_heard {
+      if spelling(word) == spelling(entry.word) { word == entry.word }
+    }
+  }
+
+  spec now = next_question(after, heard_after)
+  claim match next_question(before, just_heard) {
+    :question(word, asked) =>
+      now is :question(new_word, new_asked) and new_word == spelling(word) and new_asked == asked
+    else => now is :nothing
+  }
+
+  same_doubts(after, before, spelling)
+  spec doubted_after = after.filter(entry => not entry.is_sure()).reversed()
+  spec doubted_before = before.filter(entry => not entry.is_sure()).reversed()
+  prove is_translation(doubted_after, doubted_before, spelling)
+  prove every at in 0..doubted_before.size {
+    heard_after.has(doubted_after[at].word) == just_heard.has(doubted_before[at].word)
+  }
+}
+
+proof fn same_doubts(after: [Entry], before: [Entry], spelling: pure fn(Text) -> Text) {
+  require is_translation(after, before, spelling)
+
+  claim is_translation(
+    after.filter(entry => not entry.is_sure()),
+    before.filter(entry => not entry.is_sure()),
+    spelling,
+  )
+
+  if before.size > 0 {
+    spec last = before.size - 1
+    same_doubts(after[..last], before[..last], spelling)
+    prove after == after[..last] + [after[last]] and before == before[..last] + [before[last]]
+  }
 }
 
 // It's none when there are no words left to try.

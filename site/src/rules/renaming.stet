@@ -59,7 +59,11 @@ pub proof fn renaming_keeps_the_vocabulary(diary: [Occasion], renaming: Renaming
 }
 
 // The two dictionaries differ in nothing but spelling.
-pub spec fn is_translation(after: [Entry], before: [Entry], spelling: fn(Text) -> Text) -> Bool {
+pub spec fn is_translation(
+  after: [Entry],
+  before: [Entry],
+  spelling: pure fn(Text) -> Text,
+) -> Bool {
   after.size == before.size and every at in 0..before.size {
     after[at].word == spelling(before[at].word)
       and after[at].clues == before[at].clues
