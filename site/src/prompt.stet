@@ -3,7 +3,7 @@ import ./rules/diary { Entry }
 import ./rules/errands { Wish }
 import ./rules/guess { Question }
 import ./rules/house { Scene }
-import ./rules/renaming { is_translation }
+import ./rules/renaming { filter_translation, is_translation }
 
 pub type Prompt =
   | nothing
@@ -58,28 +58,12 @@ pub proof fn renaming_keeps_the_next_question(
     else => now is :nothing
   }
 
-  same_doubts(after, before, spelling)
+  filter_translation(after, before, spelling, entry => not entry.is_sure())
   spec doubted_after = after.filter(entry => not entry.is_sure()).reversed()
   spec doubted_before = before.filter(entry => not entry.is_sure()).reversed()
   prove is_translation(doubted_after, doubted_before, spelling)
   prove every at in 0..doubted_before.size {
     heard_after.has(doubted_after[at].word) == just_heard.has(doubted_before[at].word)
-  }
-}
-
-proof fn same_doubts(after: [Entry], before: [Entry], spelling: pure fn(Text) -> Text) {
-  require is_translation(after, before, spelling)
-
-  claim is_translation(
-    after.filter(entry => not entry.is_sure()),
-    before.filter(entry => not entry.is_sure()),
-    spelling,
-  )
-
-  if before.size > 0 {
-    spec last = before.size - 1
-    same_doubts(after[..last], before[..last], spelling)
-    prove after == after[..last] + [after[last]] and before == before[..last] + [before[last]]
   }
 }
 

@@ -1,6 +1,9 @@
 // Putting words to use: fetching what's asked for, and asking for things.
 import ./diary { Entry, Occasion, dictionary, has_heard, look_up }
 import ./house { Scene, Thing, scenes }
+import ./renaming { filter_translation, is_translation }
+
+part errands_renamed
 
 // How many of the words fit a scene, going by the pet's guesses.
 pub fn words_fitting(entries: [Entry], scene: Scene) -> Int {
@@ -70,10 +73,16 @@ pub fn wish(diary: [Occasion], luck: u32) -> Wish? {
 // Picks the word that rules out the most, and then the next, for as long as that helps.
 fn describe(wanted: Scene, entries: [Entry]) -> List<Entry> {
   claim every entry in result { entries.has(entry) and entry.guess().fits(wanted) }
+  claim result == picks(entries.filter(entry => entry.guess().fits(wanted)), scenes, longest_wish)
 
   usable = entries.filter(entry => entry.guess().fits(wanted))
   var words = List<Entry>(), possible = scenes.list()
   for _ in 0..longest_wish {
+    invariant possible.size <= scenes.size
+    invariant words + picks(usable, possible, longest_wish - words.size)
+      == picks(usable, scenes, longest_wish)
+
+    proof unfold picks(usable, possible, longest_wish - words.size)
     best = usable.min_by(entry => possible.count(scene => entry.guess().fits(scene))) else break
     if possible.all(scene => best.guess().fits(scene)) { break }
     possible.retain(scene => best.guess().fits(scene))

@@ -120,6 +120,25 @@ pub proof fn one_new_spelling(diary: [Occasion], renaming: Renaming, from: Text,
   renaming_keeps_the_dictionary(diary, renaming, diary.flat_map(occasion => occasion.words))
 }
 
+// Choosing words by anything but their spelling picks the same ones from both dictionaries.
+pub proof fn filter_translation(
+  after: [Entry],
+  before: [Entry],
+  spelling: pure fn(Text) -> Text,
+  keep: pure fn(Entry) -> Bool,
+) {
+  require is_translation(after, before, spelling)
+  require every at in 0..before.size { keep(after[at]) == keep(before[at]) }
+
+  claim is_translation(after.filter(keep), before.filter(keep), spelling)
+
+  if before.size > 0 {
+    spec last = before.size - 1
+    filter_translation(after[..last], before[..last], spelling, keep)
+    prove after == after[..last] + [after[last]] and before == before[..last] + [before[last]]
+  }
+}
+
 proof fn same_clues(diary: [Occasion], renaming: Renaming, words: [Text], word: Text) {
   require covers(words, diary) and is_consistent(renaming, words) and words.has(word)
 
