@@ -6,19 +6,32 @@ import ./rules/family { pet_name }
 import ./rules/house { Deed, Scene, Thing }
 import ./wording { occasion_text }
 
+pub table Tone | mark: Str {
+  exclaiming   | "!"
+  asking       | "?"
+  adoring      | " ♥"
+}
+
 // The pet is on its rug unless it's `beside` something. `hears` is what it's being told.
 pub data Pose {
   antic: Antic = :rest,
   beside: Thing? = none,
   holding: Thing? = none,
   hears: Text = "",
-  says: Text = "",
+  says: List<Text> = [],
+  tone: Tone = :exclaiming,
   parent: Size? = none,
   is_egg: Bool = false,
 }
 
+pub fn Pose.bubble(self) -> Text { "{@says.join(" ")}{@tone.mark}" }
+
 // A beat with no caption leaves the last one showing.
 pub data Beat { pose: Pose, lasts: Duration, caption: Text? = none }
+
+pub spec fn says_only(beats: [Beat], words: [Text]) -> Bool {
+  every beat in beats { beat.pose.says.all(word => words.has(word)) }
+}
 
 // This is how long the pet's transition takes in stage.css.
 const flight_time = 600ms
@@ -34,6 +47,8 @@ table antic_for(deed: Deed) -> Antic {
 }
 
 pub fn lesson(scene: Scene, words: [Text]) -> List<Beat> {
+  claim says_only(result, [])
+
   arriving = Pose { beside: scene.thing, hears: words.join(" ") }
   holding: Thing? = if scene.deed == :point { none } else { scene.thing }
   [
@@ -43,27 +58,37 @@ pub fn lesson(scene: Scene, words: [Text]) -> List<Beat> {
 }
 
 pub fn cheer(words: [Text]) -> List<Beat> {
-  [Beat { pose: Pose { antic: :cheer, says: "{words.join(" ")}!" }, lasts: 1.6s }]
+  claim says_only(result, words)
+
+  [Beat { pose: Pose { antic: :cheer, says: words }, lasts: 1.6s }]
 }
 
 // It doesn't repeat what it hears, since it may not have been taught those words.
 pub fn listen(words: [Text], understands: Bool) -> List<Beat> {
+  claim says_only(result, [])
+
   pose = Pose { antic: if understands { :look } else { :wonder }, hears: words.join(" ") }
   [Beat { pose, lasts: if understands { 800ms } else { 2s } }]
 }
 
 pub fn enjoy(scene: Scene, words: [Text]) -> List<Beat> {
-  bring(scene.thing) + [Beat { pose: showing(scene, "{words.join(" ")} ♥"), lasts: 2.5s }]
+  claim says_only(result, words)
+
+  bring(scene.thing) + [Beat { pose: showing(scene, words, :adoring), lasts: 2.5s }]
 }
 
 pub fn refuse(word: Text) -> List<Beat> {
-  [Beat { pose: Pose { antic: :refuse, says: "{word}!" }, lasts: 2.2s }]
+  claim says_only(result, [word])
+
+  [Beat { pose: Pose { antic: :refuse, says: [word] }, lasts: 2.2s }]
 }
 
 const lessons_shown = 3
 
 // The egg hatches, and the parent takes its baby round the first few lessons in `diary`.
 pub fn hatching(parent: Size, baby: Size, diary: [Occasion]) -> List<Beat> {
+  claim says_only(result, [])
+
   (teacher, pupil) = (pet_name(parent), pet_name(baby))
   var beats: List<Beat> = [
     Beat { pose: Pose { parent, is_egg: true }, lasts: 1.8s },
@@ -83,11 +108,13 @@ pub fn hatching(parent: Size, baby: Size, diary: [Occasion]) -> List<Beat> {
 
 // How the pet gets ready to wait for an answer.
 pub fn lead_in(prompt: Prompt) -> List<Beat> {
+  claim says_only(result, [])
+
   match prompt {
     :nothing | :wishing(_) => [flight(Pose {})]
     :question(_, asked) => bring(asked.scene.thing)
     :fetched(scene, _) => bring(scene.thing)
-    :which_word(scene, _, _) => [Beat { pose: showing(scene, ""), lasts: 800ms }]
+    :which_word(scene, _, _) => [Beat { pose: showing(scene, [], :asking), lasts: 800ms }]
   }
 }
 
@@ -96,16 +123,24 @@ fn bring(thing: Thing) -> List<Beat> {
 }
 
 pub fn waiting_pose(prompt: Prompt) -> Pose {
+  claim if prompt.words() returns words { result.says.all(word => words.has(word)) }
+  claim if prompt is :question(word, asked) {
+    result.says == [word]
+      and result.holding == asked.scene.thing
+      and (result.antic == :eat) == (asked.scene.deed == :feed)
+      and (result.antic == :play) == (asked.scene.deed == :play)
+  }
+
   match prompt {
     :nothing => Pose {}
-    :question(word, asked) => showing(asked.scene, "{word}?")
-    :fetched(scene, words) => showing(scene, "{words.join(" ")}!")
-    :which_word(scene, word, _) => showing(scene, "{word}?")
-    :wishing(wish) => Pose { antic: :look, says: "{wish.phrase().join(" ")}!" }
+    :question(word, asked) => showing(asked.scene, [word], :asking)
+    :fetched(scene, words) => showing(scene, words, :exclaiming)
+    :which_word(scene, word, _) => showing(scene, [word], :asking)
+    :wishing(wish) => Pose { antic: :look, says: wish.phrase() }
   }
 }
 
-fn showing(scene: Scene, says: Text) -> Pose {
+fn showing(scene: Scene, says: [Text], tone: Tone) -> Pose {
   antic = if scene.deed == :point { Antic.wonder } else { antic_for(scene.deed) }
-  Pose { antic, holding: scene.thing, says }
+  Pose { antic, holding: scene.thing, says, tone }
 }

@@ -3,7 +3,7 @@ import ./acting { Beat, Pose }
 import ./household
 import ./narration
 import ./prompt { Prompt, next_question, word_by_word }
-import ./rules/diary { Occasion, Telling }
+import ./rules/diary { Occasion, Telling, has_heard }
 import ./rules/errands
 import ./rules/house { Scene, Thing }
 import ./wording { quoted }
@@ -11,6 +11,18 @@ import ./wording { quoted }
 pub var pose = Pose {}
 pub var caption: Text = ""
 pub var prompt = Prompt.nothing
+
+// Every page test checks these each time that the page settles. The pet that's out has heard each
+// word that it's saying or is about to, and a question or a wish never outlives what it rests on.
+tested claim (@pose.says + @prompt.words()).all(word => has_heard(household.occasions, word))
+
+tested claim if @prompt is :question(word, asked) {
+  household.entries.any(
+    entry => entry.word == word and entry.tied.has(asked.if_yes) and entry.tied.has(asked.if_no)
+  )
+}
+
+tested claim if @prompt is :wishing(wish) { wish.words.all(entry => household.entries.has(entry)) }
 
 // Plays the beats, and then waits on `next`. Whatever the person does meanwhile cuts this short.
 // There's no prompt until the end, so that a double click can't answer a question that's unseen.

@@ -13,6 +13,17 @@ pub type Prompt =
   | which_word(scene: Scene, word: Text, later: List<Text>)
   | wishing(Wish)
 
+// The words that the pet will say, now or in the questions that follow.
+pub fn Prompt.words(self) -> List<Text> {
+  match self {
+    :nothing => []
+    :question(word, _) => [word]
+    :fetched(_, words) => words
+    :which_word(_, word, later) => [word].list() + later
+    :wishing(wish) => wish.phrase()
+  }
+}
+
 // A pet asks about the words that it has just heard, and then about its newest doubts.
 pub fn next_question(entries: [Entry], just_heard: [Text]) -> Prompt {
   claim (result is :question(..)) == entries.any(entry => entry.tied.size > 1)

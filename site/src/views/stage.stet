@@ -24,7 +24,7 @@ pub view Stage(edit picked: Thing) {
       <Heard words={play.pose.hears} place={play.pose.beside.map(spot) else rug}/>
     }
     if not play.pose.says.is_empty() {
-      <p class="bubble said" key={play.pose.says}>{play.pose.says}</p>
+      <p class="bubble said" key={play.pose.bubble()}>{play.pose.bubble()}</p>
     }
   </div>
 }
