@@ -1,6 +1,8 @@
 import widgets/dialog
 import widgets/tabs
 import ./household
+import ./play
+import ./rules/family { Family }
 import ./rules/house { Thing }
 import ./views/conversation { Conversation }
 import ./views/dictionary { Dictionary }
@@ -10,6 +12,14 @@ import ./views/talk_bar { TalkBar }
 
 // No handler can wipe the family without asking.
 claim before household.start_over() { dialog.confirm returned true }
+
+// These can take a word away from the pet that's out, or bring out one that never had it. So each
+// has just one caller, which claims that it drops whatever the pet was saying.
+claim never uses Family.visit except [play.visit]
+claim never uses Family.forget except [play.forget]
+claim never uses Family.rename except [play.rename]
+claim never uses Family.hatch except [play.hatch]
+claim never uses Family.new except [play.start_over, household.store]
 
 view Page() {
   var picked = Thing.kibble

@@ -42,7 +42,14 @@ action perform(caption: Text, beats: List<Beat>, next: Prompt) {
 }
 
 // Drops whatever the pet was doing or asking, which may no longer make sense.
-fn start_afresh(caption: Text) { perform(caption, [], next_question(household.entries, [])) }
+fn start_afresh(caption: Text) {
+  claim perform called
+  claim before perform(_, beats, next) {
+    beats.is_empty() and last next_question returned asked and asked == next
+  }
+
+  perform(caption, [], next_question(household.entries, []))
+}
 
 // Another tab may have changed anything, even which pet is out.
 task greet {
@@ -152,18 +159,24 @@ pub fn dismiss() {
 }
 
 pub fn forget(occasion: Int) {
+  claim start_afresh called
+
   household.forget(occasion)
   start_afresh("{household.name} has forgotten all about that.")
 }
 
 // Returns false if the new spelling is already a word.
 pub fn rename(from: Text, to: Text) -> Bool {
+  claim if result { start_afresh called }
+
   if not household.rename(from, to) { return false }
   start_afresh("It's {quoted([to])} from now on. That's all the same to {household.name}.")
   true
 }
 
 pub fn hatch() {
+  claim perform called
+
   parent = household.visiting
   household.hatch()
   beats = acting.hatching(parent, household.visiting, household.occasions)
@@ -172,11 +185,15 @@ pub fn hatch() {
 }
 
 pub fn visit(pet: Size) {
+  claim start_afresh called
+
   household.visit(pet)
   say_hello()
 }
 
 pub fn start_over() {
+  claim start_afresh called
+
   household.start_over()
   say_hello()
 }

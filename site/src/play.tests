@@ -1,5 +1,7 @@
 import test_tabs { BrowserTab, css, open_tab, role, wait }
-import ./playing { caption, guesses, held, pet_says, question, teach, teach_dinner, words }
+import ./playing {
+  caption, fetch, give, guesses, held, pet_says, question, teach, teach_dinner, words,
+}
 
 with test_tabs
 
@@ -71,11 +73,6 @@ test "a question goes when a lesson or another tab settles it" {
   expect question(first) == "" and question(second) == ""
 }
 
-fn fetch(tab: BrowserTab, phrase: Str) {
-  tab.type("Your words", phrase)
-  tab.click("Fetch it")
-}
-
 fn teach_red_and_ball(tab: BrowserTab) {
   teach_ball(tab)
   teach(tab, "zib", "Point", "red bear")
@@ -131,11 +128,6 @@ test "it owns up when no one thing fits all of the words" {
   wait(5s)
   expect tab.texts(css(".hint"))
     == ["It's the nearest it could get to anything in a blue bowl + any ball."]
-}
-
-fn give(tab: BrowserTab, thing: Str) {
-  tab.click(role(:button, thing))
-  tab.click("Give the {thing}")
 }
 
 test "a pet with no words can't ask for anything, however long it's left" {

@@ -1,5 +1,14 @@
 // Steps and readings that the page tests share.
-import test_tabs { BrowserTab, css, role, wait }
+import json
+import test_tabs { BrowserTab, css, open_blank_tab, role, wait }
+import ./rules/family { Family }
+
+pub fn open_with(family: Family) -> BrowserTab {
+  tab = open_blank_tab()
+  tab.store(:local, "family", json.encode(family))
+  tab.visit("/")
+  tab
+}
 
 pub fn teach(tab: BrowserTab, phrase: Str, verb: Str, thing: Str) {
   tab.click(role(:button, thing))
@@ -10,6 +19,16 @@ pub fn teach(tab: BrowserTab, phrase: Str, verb: Str, thing: Str) {
 pub fn teach_dinner(tab: BrowserTab) {
   teach(tab, "nom", "Feed", "blue bowl of kibble")
   teach(tab, "nom", "Feed", "blue bowl of fish")
+}
+
+pub fn fetch(tab: BrowserTab, phrase: Str) {
+  tab.type("Your words", phrase)
+  tab.click("Fetch it")
+}
+
+pub fn give(tab: BrowserTab, thing: Str) {
+  tab.click(role(:button, thing))
+  tab.click("Give the {thing}")
 }
 
 pub fn words(tab: BrowserTab) -> List<Text> { tab.texts(css(".entry h3")) }
@@ -34,4 +53,10 @@ pub fn hatch(tab: BrowserTab) {
   tab.click("Family")
   tab.click("Hatch an egg")
   wait(15s)
+}
+
+// The words in the pet's speech bubble, without their punctuation.
+pub fn words_spoken(tab: BrowserTab) -> List<Text> {
+  plain = pet_says(tab).replace("?", "").replace("!", "").replace("♥", "")
+  plain.words().list().map(word => Text(word))
 }
