@@ -1,81 +1,76 @@
 // The brief's rules, checked on the whole page rather than on one function.
 import json
 import test_tabs { BrowserTab, css, open_tab, wait }
-import ./playing { guesses, pet_says, teach, teach_dinner }
+import ./games { Move, Tally, make }
+import ./playing { guesses, open_with, teach_dinner, words, words_spoken }
 import ./rules/diary { Occasion }
-import ./rules/family { Family }
-import ./rules/house { Thing, scenes }
+import ./rules/family { Family, pet_name }
+import ./rules/helpers { said }
+import ./rules/house { scenes }
 
 with test_tabs
 
-type Slot = Int where 0 <= it <= 2
-type Verb = point | feed | play
+// A hasty move is followed at once by the next, while the pet is still on its way.
+data Turn { move: Move, is_in_second_tab: Bool, is_hasty: Bool }
+type Game = List<Turn> where it.size <= 8
 
-type Move =
-  | say(Slot, Slot, Verb, Thing)
-  | fetch(Slot, Slot)
-  | answer(is_yes: Bool)
-  | ask_what_it_wants
-  | hatch
-
-fn make(move: Move, tab: BrowserTab, language: [Text]) {
-  match move {
-    :say(first, second, verb, thing) => {
-      label = match verb {
-        :point => "Point"
-        :feed => "Feed"
-        :play => "Play"
-      }
-
-      teach(tab, "{language[first]} {language[second]}", label, thing.label)
-    }
-    :fetch(first, second) => {
-      tab.type("Your words", "{language[first]} {language[second]}")
-      tab.click("Fetch it")
-    }
-    :answer(is_yes) => if tab.is_visible("Yes") {
-      tab.click(if is_yes { "Yes" } else { "No" })
-    }
-    :ask_what_it_wants => tab.click("What do you want?")
-    :hatch => {
-      tab.click("Family")
-      if not tab.is_disabled("Hatch an egg") { tab.click("Hatch an egg") }
-      tab.click(css("[role=tab]:first-child"))
-    }
-  }
+// A short game would seldom get as far as pets with different words, so most begin there.
+fn three_pets() -> (Family, Tally) {
+  var family = Family()
+  family.hear(said("nom", :feed, :kibble))
+  family.hatch()
+  family.hear(said("wug", :play, :red_ball))
+  family.visit(0)
+  family.hatch()
+  family.hear(said("zib", :point, :yellow_duck))
+  (family, Tally { pets: [["nom"], ["nom", "wug"], ["nom", "zib"]], out: 2 })
 }
 
-type Game = List<Move> where it.size <= 8
-
-test "whatever happens, the pet says only words that it was taught" (game: Game) {
+test "whatever happens, the pet that's out says only words that it was taught" (
+  game: Game,
+  is_new: Bool,
+) {
   set_time_limit(120s)
-  language: List<Text> = ["nom", "wug", "zib"]
-  tab = open_tab("/")
-  var taught = Set<Text>()
-  for move in game {
-    if move is :say(first, second, _, _) {
-      taught.add(language[first])
-      taught.add(language[second])
+  (family, start) = if is_new { (Family(), Tally {}) } else { three_pets() }
+  var tally = start
+  tabs = [open_with(family), open_tab("/")]
+  for turn in game {
+    tab = tabs[if turn.is_in_second_tab { 1 } else { 0 }]
+    make(turn.move, tab, ["nom", "wug", "zib", "dax"], edit tally)
+    for either in tabs {
+      expect either.is_visible("{pet_name(tally.out)}'s dictionary")
+      expect Set.of(words(either)) == tally.known()
     }
 
-    make(move, tab, language)
     for _ in 0..5 {
-      spoken = pet_says(tab).replace("?", "").replace("!", "")
-      expect spoken.words().list().all(word => taught.has(word))
+      expect tabs.all(either => words_spoken(either).all(word => tally.known().has(word)))
+      if turn.is_hasty { break }
       wait(700ms)
     }
   }
 }
 
-// Fetching and wishing are left out, since they're partly luck. renaming.tests covers those.
-test "the same game in another language goes the same way" (game: Game) {
+// Fetching and wishing are left out, since they're partly luck. errands_renamed.stet covers those.
+test "the same game in another language goes the same way" (game: Game, is_new: Bool) {
   set_time_limit(120s)
   (ours, theirs) = (open_tab("/"), open_tab("/", browser: "abroad"))
-  for move in game.filter(move => move is :say(..) | :answer(_) | :hatch) {
-    make(move, ours, ["dax", "gorp", "wug"])
-    make(move, theirs, ["zzzzzzzz", "é", "aa"])
+  var our_tally = Tally {}, their_tally = Tally {}
+  opening: List<Move> = if is_new {
+    []
+  } else {
+    [:say(0, 1, :point, :red_ball), :say(1, 2, :feed, :kibble)]
+  }
+
+  for move in opening + game.map(turn => turn.move) {
+    if move is :fetch(..) | :ask_what_it_wants | :give(_) | :leave_alone { continue }
+    make(move, ours, ["dax", "gorp", "wug", "blick"], edit our_tally)
+    make(move, theirs, ["zzzzzzzz", "é", "aa", "mm"], edit their_tally)
     wait(4s)
-    translated = ours.screen().replace("dax", "zzzzzzzz").replace("gorp", "é").replace("wug", "aa")
+    translated = ours.screen()
+      .replace("dax", "zzzzzzzz")
+      .replace("gorp", "é")
+      .replace("wug", "aa")
+      .replace("blick", "mm")
     expect theirs.screen() == translated
   }
 }
