@@ -81,7 +81,9 @@ pub fn make(move: Move, tab: BrowserTab, language: [Text], edit tally: Tally) {
 }
 
 fn answer(tab: BrowserTab, is_yes: Bool) {
-  if tab.is_visible("Yes") { tab.click(if is_yes { "Yes" } else { "No" }) }
+  if tab.is_visible("Yes") {
+    tab.click(if is_yes { "Yes" } else { "No" })
+  }
 }
 
 // The tab's label has the pet's name in it.

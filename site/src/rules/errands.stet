@@ -1,6 +1,6 @@
 // Putting words to use: fetching what's asked for, and asking for things.
 import ./diary { Entry, Occasion, dictionary, has_heard, look_up }
-import ./house { Scene, Thing, scenes }
+import ./house { Deed, Scene, Thing, scenes }
 import ./renaming { filter_translation, is_translation }
 
 part errands_renamed
@@ -21,6 +21,13 @@ pub fn fetch(entries: [Entry], luck: u32) -> Scene? {
   claim if result is some(brought) {
     every scene in scenes {
       words_fitting(entries, scene) <= words_fitting(entries, brought)
+    }
+  }
+
+  // It never brings the wrong thing when there's a right one.
+  claim every right in scenes {
+    if result is some(brought) and entries.all(entry => entry.guess().fits(right)) {
+      entries.all(entry => entry.guess().fits(brought))
     }
   }
 
@@ -56,6 +63,14 @@ fn is_treat(scene: Scene) -> Bool {
 
 // It's none if the pet has no word for anything that it might want.
 pub fn wish(diary: [Occasion], luck: u32) -> Wish? {
+  claim (result is not none) == any scene in scenes {
+    is_treat(scene) and any entry in dictionary(diary) { singles_out(entry, scene) }
+  }
+
+  claim if result is some(wished) {
+    wished.scene.deed == if wished.scene.thing.is_food { Deed.feed } else { Deed.play }
+  }
+
   claim if result is some(wished) {
     wished.words.size > 0 and every entry in wished.words {
       has_heard(diary, entry.word)
@@ -70,15 +85,27 @@ pub fn wish(diary: [Occasion], luck: u32) -> Wish? {
   Wish { scene, words: describe(scene, entries) }
 }
 
+// A word that fits everything is no use for asking.
+pub spec fn singles_out(entry: Entry, wanted: Scene) -> Bool {
+  entry.guess().fits(wanted) and not scenes.all(scene => entry.guess().fits(scene))
+}
+
 // Picks the word that rules out the most, and then the next, for as long as that helps.
 fn describe(wanted: Scene, entries: [Entry]) -> List<Entry> {
   claim every entry in result { entries.has(entry) and entry.guess().fits(wanted) }
+  claim result.is_empty() == not entries.any(entry => singles_out(entry, wanted))
   claim result == picks(entries.filter(entry => entry.guess().fits(wanted)), scenes, longest_wish)
 
   usable = entries.filter(entry => entry.guess().fits(wanted))
   var words = List<Entry>(), possible = scenes.list()
   for _ in 0..longest_wish {
     invariant possible.size <= scenes.size
+    invariant if words.is_empty() {
+      possible == scenes
+    } else {
+      entries.any(entry => singles_out(entry, wanted))
+    }
+
     invariant words + picks(usable, possible, longest_wish - words.size)
       == picks(usable, scenes, longest_wish)
 
