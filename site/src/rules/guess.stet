@@ -1,7 +1,7 @@
 // How a pet works out one word. All that it's given is a list of clues, which don't say what the
 // word is, so no spelling can make a difference here.
 import ./house { Scene, scenes }
-import ./meaning { Meaning, meanings }
+import ./meaning { Meaning, can_be_told_apart, meanings, no_two_meanings_are_alike }
 
 // The word applied to this scene, or the pet was told that it didn't. `occasion` is the place in
 // the pet's diary where that happened.
@@ -102,4 +102,32 @@ proof fn filter_twice<T: Exact>(xs: [T], f: fn(T) -> Bool, g: fn(T) -> Bool, bot
   require every x in xs { both(x) == (f(x) and g(x)) }
 
   claim identical(xs.filter(f).filter(g), xs.filter(both))
+}
+
+// However muddled the teaching was, a tie always has an example that tells its meanings apart.
+pub proof fn every_tie_has_a_question(clues: [Clue]) {
+  claim (question(best_meanings(clues)) is not none) == (best_meanings(clues).size > 1)
+
+  no_two_meanings_are_alike()
+  filtered_stay_apart(
+    meanings,
+    meaning => has_grounds(meaning, clues) and is_unbeaten(meaning, clues),
+  )
+  spec tied = best_meanings(clues)
+  prove can_be_told_apart(tied)
+  if tied.size > 1 {
+    prove any scene in scenes { tied[1].fits(scene) != tied[0].fits(scene) }
+  }
+}
+
+proof fn filtered_stay_apart(list: [Meaning], keep: pure fn(Meaning) -> Bool) {
+  require can_be_told_apart(list)
+
+  claim can_be_told_apart(list.filter(keep))
+
+  if list.size > 0 {
+    spec last = list.size - 1
+    filtered_stay_apart(list[..last], keep)
+    prove list == list[..last] + [list[last]]
+  }
 }

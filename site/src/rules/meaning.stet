@@ -91,3 +91,31 @@ fn without_synonyms(fussy: [Meaning], simpler: [Meaning]) -> List<Meaning> {
 }
 
 fn scenes_of(meaning: Meaning) -> List<Scene> { scenes.filter(scene => meaning.fits(scene)) }
+
+// The build works this out, so that a proof can rely on it.
+const are_all_different = all_differ(meanings)
+
+fn all_differ(list: [Meaning]) -> Bool {
+  claim if result { can_be_told_apart(list) }
+
+  for at, one in list {
+    for other in list[..at] {
+      if scenes.all(scene => one.fits(scene) == other.fits(scene)) { return false }
+    }
+  }
+
+  true
+}
+
+pub spec fn can_be_told_apart(list: [Meaning]) -> Bool {
+  every later in 0..list.size {
+    every earlier in 0..later {
+      any scene in scenes { list[later].fits(scene) != list[earlier].fits(scene) }
+    }
+  }
+}
+
+pub proof fn no_two_meanings_are_alike() {
+  claim can_be_told_apart(meanings)
+  prove are_all_different
+}
