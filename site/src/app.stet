@@ -3,6 +3,7 @@ import widgets/tabs
 import ./household
 import ./play
 import ./rules/family { Family }
+import ./rules/forgetting
 import ./rules/house { Thing }
 import ./views/conversation { Conversation }
 import ./views/dictionary { Dictionary }
@@ -12,6 +13,13 @@ import ./views/talk_bar { TalkBar }
 
 // No handler can wipe the family without asking.
 claim before household.start_over() { dialog.confirm returned true }
+
+// Nor can one forget the only time that a word was said.
+claim before play.forget(occasion) {
+  any forgetting.words_resting_on(_, checked) returned lost {
+    checked == occasion and (lost.is_empty() or dialog.confirm returned true)
+  }
+}
 
 // These can take a word away from the pet that's out, or bring out one that never had it. So each
 // has just one caller, which claims that it drops whatever the pet was saying.

@@ -2,7 +2,6 @@
 import storage
 import ./rules/diary { Entry, Occasion, without_repeats }
 import ./rules/family { Family, pet_name }
-import ./rules/forgetting
 
 // Counts the changes that other tabs have made.
 pub var outside_changes = 0
@@ -28,9 +27,3 @@ pub fn visit(pet: Size) { @store.change(it => it.visit(pet)) }
 pub fn start_over() { @store.set(Family()) }
 pub fn forget(occasion: Int) { @store.change(it => it.forget(occasion)) }
 pub fn rename(from: Text, to: Text) -> Bool { @store.change(it => it.rename(from, to)) }
-
-// The words that the pet would no longer know if it forgot this occasion.
-pub fn words_resting_on(occasion: Int) -> List<Text> {
-  rest = forgetting.without(@occasions, occasion)
-  diary.vocabulary(@occasions).filter(word => not diary.has_heard(rest, word))
-}

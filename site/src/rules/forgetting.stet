@@ -1,5 +1,5 @@
 // Taking an occasion out of a diary, and the proof that nothing else is lost with it.
-import ./diary { Occasion, has_heard, look_up, spoken_words }
+import ./diary { Occasion, has_heard, look_up, spoken_words, vocabulary }
 import ./meaning { Meaning, meanings }
 import ./vote { is_backed, the_vote_decides, votes_against, wins }
 
@@ -31,6 +31,17 @@ pub fn without(diary: [Occasion], occasion: Int) -> List<Occasion> {
   }
 
   trimmed.filter(kept => not kept.words.is_empty())
+}
+
+// The words that the pet would no longer know if it forgot this occasion.
+pub fn words_resting_on(diary: [Occasion], occasion: Int) -> List<Text> {
+  claim every word: Text {
+    result.has(word)
+      == (spoken_words(diary).has(word) and not spoken_words(all_but(diary, occasion)).has(word))
+  }
+
+  rest = without(diary, occasion)
+  vocabulary(diary).filter(word => not has_heard(rest, word))
 }
 
 pub spec fn all_but(diary: [Occasion], occasion: Int) -> [Occasion] {

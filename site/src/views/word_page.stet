@@ -5,6 +5,7 @@ import ../art/things { Picture }
 import ../household
 import ../play
 import ../rules/diary { Entry }
+import ../rules/forgetting { words_resting_on }
 import ../rules/guess { Clue, agrees }
 import ../rules/meaning { Meaning }
 import ../rules/phrase { read_phrase }
@@ -77,7 +78,7 @@ action ask_to_forget(occasion: Int) {
   skip if running
 
   changes_seen = household.outside_changes
-  lost = household.words_resting_on(occasion)
+  lost = words_resting_on(household.occasions, occasion)
   if not lost.is_empty() {
     detail = "That's the only time it was said, so {household.name} will lose it altogether."
     if not await dialog.confirm(
