@@ -10,6 +10,10 @@ pub fn open_with(family: Family) -> BrowserTab {
   tab
 }
 
+pub fn saved_family(tab: BrowserTab) -> Family {
+  json.try_decode<Family>(tab.stored(:local, "family") else "") else panic("no family is saved")
+}
+
 pub fn teach(tab: BrowserTab, phrase: Str, verb: Str, thing: Str) {
   tab.click(role(:button, thing))
   tab.type("Your words", phrase)

@@ -1,0 +1,85 @@
+// The proofs are about the diary. These check that it gets just what the person saw and answered.
+import test_tabs { BrowserTab, css, open_tab, wait }
+import ./playing { fetch, give, guesses, held, open_with, pet_says, question, saved_family, teach }
+import ./rules/diary { Occasion }
+import ./rules/family { Family }
+import ./rules/helpers { said }
+import ./rules/house { Deed, Scene, scenes }
+import ./wording { doing_text, scene_text }
+
+with test_tabs
+
+// Reads the example from the question, and expects the picture and the pet to show the same one.
+fn example_shown(tab: BrowserTab, phrase: Str) -> Scene {
+  asked = question(tab)
+  scene = scenes.first_where(scene => asked.ends_with("{doing_text(scene)}. Is this “{phrase}”?"))
+    else panic("that isn't a question about {phrase}: {asked}")
+  expect pet_says(tab).starts_with(phrase)
+  expect tab.attribute(css(".conversation .picture"), "aria-label") == scene_text(scene)
+  expect held(tab) == scene.thing.name
+  expect tab.count(css(".held .paint-{scene.thing.color.name}")) == 1
+  expect tab.count(css(".pet .antic-eat")) == if scene.deed == :feed { 1 } else { 0 }
+  expect tab.count(css(".pet .antic-play")) == if scene.deed == :play { 1 } else { 0 }
+  scene
+}
+
+// Expects the answer to add one occasion to the diary, and to change nothing else.
+fn answer(tab: BrowserTab, is_yes: Bool, scene: Scene, words: List<Text>) {
+  var expected = saved_family(tab)
+  expected.hear(Occasion { teacher: :you, telling: if is_yes { :yes } else { :no }, scene, words })
+  tab.click(if is_yes { "Yes" } else { "No" })
+  expect saved_family(tab) == expected
+}
+
+test "honest answers about what's on the screen teach the meaning that was intended" {
+  (verb, deed, intended) = each(
+    ("Point", Deed.point, "any ball"),
+    ("Feed", Deed.feed, "eating any ball"),
+    ("Play", Deed.play, "playing with any ball"),
+  )
+  tab = open_tab("/")
+  teach(tab, "wug", verb, "red ball")
+  expect saved_family(tab).pet().diary == [said("wug", deed, :red_ball)]
+
+  for _ in 0..7 {
+    if question(tab) == "" { break }
+    scene = example_shown(tab, "wug")
+    answer(tab, scene.thing.shape == :ball and (deed == :point or scene.deed == deed), scene, [
+      "wug",
+    ])
+  }
+
+  expect guesses(tab) == [intended] and tab.texts(css(".entry .badge")) == ["Sure"]
+}
+
+test "a verdict on a fetch is about what was brought, and a no goes through every word" {
+  (deed, is_right) = (each(Deed.all), each(true, false))
+  var family = Family()
+  family.hear(said("wug zib", :point, :red_ball))
+  family.hear(said("dax", deed, :red_ball))
+  family.hear(said("dax", deed, :milk))
+  tab = open_with(family)
+  fetch(tab, "wug zib dax")
+  brought = Scene { deed, thing: :red_ball }
+  expect example_shown(tab, "wug zib dax") == brought
+  if is_right { return answer(tab, true, brought, ["wug", "zib", "dax"]) }
+
+  tab.click("No")
+  expect saved_family(tab) == family
+  for word in ["wug", "zib", "dax"] {
+    expect example_shown(tab, word) == brought
+    answer(tab, word != "zib", brought, [word])
+  }
+}
+
+test "a hungry pet eats its gift, and learns nothing from it" {
+  var family = Family()
+  family.hear(said("yum", :feed, :red_apple))
+  tab = open_with(family)
+  tab.click("What do you want?")
+  expect question(tab) == "Pip is hungry, and asks for “yum”."
+  give(tab, "red apple")
+  wait(2s)
+  expect held(tab) == "red_apple" and tab.count(css(".pet .antic-eat")) == 1
+  expect pet_says(tab) == "yum ♥" and saved_family(tab) == family
+}
