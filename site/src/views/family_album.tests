@@ -1,5 +1,9 @@
 import test_tabs { css, open_tab, role, wait }
-import ../playing { caption, guesses, hatch, teach, teach_dinner, words }
+import ../playing {
+  caption, fetch, guesses, hatch, open_with, pet_says, question, teach, teach_dinner, words,
+}
+import ../rules/family { Family }
+import ../rules/helpers { said }
 
 with test_tabs
 
@@ -74,6 +78,57 @@ test "each pet keeps its own words, and any of them can have a baby" {
     == ["Pip The first 1 word", "Moss Pip's baby 2 words", "Fig Pip's baby 1 word"]
   tab.click("Fig's dictionary")
   expect words(tab) == ["nom"]
+}
+
+// Pip, Moss, Fig and Tuft, each the baby of the one before. All take "the" to mean anything, and
+// each has one word that the others haven't heard.
+fn four_generations() -> Family {
+  var family = Family()
+  family.hear(said("the", :point, :red_ball))
+  family.hear(said("the", :feed, :milk))
+  for _ in 0..3 { family.hatch() }
+  for pet, word in ["nom", "wug", "zib", "dax"] {
+    family.visit(pet)
+    family.hear(said(word, :point, :yellow_duck))
+  }
+
+  family
+}
+
+test "whichever pet is out fetches, wishes and forgets by its own words" {
+  (name, word) = each(("Pip", "nom"), ("Moss", "wug"), ("Fig", "zib"), ("Tuft", "dax"))
+  tab = open_with(four_generations())
+  tab.click("Family")
+  tab.click("Play with {name}")
+  expect question(tab).ends_with("“{word}”?")
+
+  fetch(tab, "nom wug zib dax")
+  expect question(tab) == "{name} proudly holds up the yellow duck. Is this “{word}”?"
+  tab.click("What do you want?")
+  expect question(tab) == "{name} wants to play, and asks for “{word}”."
+  tab.click("Later")
+  wait(30s)
+  expect question(tab) != "" and pet_says(tab) == "{word}!"
+
+  tab.click("{name}'s dictionary")
+  tab.click(role(:button, word))
+  tab.click("Forget")
+  expect tab.is_visible("Forget “{word}”?")
+}
+
+test "a grandchild's lessons come from its own parent" {
+  tab = open_with(four_generations())
+  tab.click("Family")
+  tab.click("Play with Moss")
+  tab.click("Hatch an egg")
+  wait(5s)
+  expect caption(tab).starts_with("Moss said “the” while")
+    and tab.count(css(".parent .coat-1")) == 1
+
+  tab.click("Bean's dictionary")
+  expect words(tab) == ["wug", "the"]
+  tab.click(role(:button, "wug"))
+  expect tab.texts(css(".occasions p"))[0] == "Moss said “wug” while pointing at the yellow duck."
 }
 
 test "the family's words show who has kept a misunderstanding, and who has been put right" {

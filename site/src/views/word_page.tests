@@ -1,5 +1,9 @@
 import test_tabs { css, open_tab, role, wait }
-import ../playing { guesses, hatch, pet_says, question, teach, teach_dinner, words }
+import ../playing {
+  guesses, hatch, open_with, pet_says, question, saved_family, teach, teach_dinner, words,
+}
+import ../rules/family { Family }
+import ../rules/helpers { said, told }
 
 with test_tabs
 
@@ -19,6 +23,70 @@ test "a word's page lists its own occasions, and the meanings that fit as well" 
   expect tab.texts(css(".rivals li")) == ["anything at all"]
   tab.press("escape")
   expect not tab.is_visible(css(".belief"))
+}
+
+// Six occasions of "wug", of every kind, in among those of another word.
+fn long_story() -> Family {
+  var family = Family()
+  for occasion in [
+    said("nom", :feed, :kibble),
+    said("wug", :point, :red_ball),
+    told(:no, "wug", :feed, :milk),
+    told(:no, "nom", :point, :cactus),
+    said("nom wug", :feed, :green_ball),
+    told(:yes, "wug", :play, :blue_ball),
+    said("nom", :feed, :fish),
+    told(:no, "wug", :point, :red_boot),
+    said("wug", :play, :yellow_ball),
+  ] {
+    family.hear(occasion)
+  }
+
+  family
+}
+
+test "a word's page has every one of its occasions, each with its own picture" {
+  tab = open_with(long_story())
+  tab.click(role(:button, "wug"))
+  expect tab.texts(css(".belief")) == ["Pip is sure it means any ball."]
+  expect tab.texts(css(".occasions p")) == [
+    "You said “wug” while pointing at the red ball.",
+    "You said that eating the green cup of milk isn't “wug”.",
+    "You said “nom wug” while serving the green ball.",
+    "You agreed that playing with the blue ball is “wug”.",
+    "You said that the red boot isn't “wug”.",
+    "You said “wug” while playing with the yellow ball.",
+  ]
+
+  pictures = List.filled_by(
+    6,
+    at => tab.attribute(css(".occasions li:nth-child({at + 1}) .picture"), "aria-label") else "",
+  )
+  expect pictures == [
+    "the red ball", "eating the green cup of milk", "eating the green ball",
+    "playing with the blue ball", "the red boot", "playing with the yellow ball",
+  ]
+}
+
+test "a word's page has every rival meaning" {
+  tab = open_tab("/")
+  teach(tab, "wug", "Point", "red ball")
+  teach(tab, "wug", "Point", "red boot")
+  expect tab.texts(css(".entry .badge")) == ["1 of 4 ideas"]
+  tab.click(role(:button, "wug"))
+  expect tab.texts(css(".belief b")) == ["anything big and red"]
+  expect tab.texts(css(".rivals li")) == ["anything red", "anything big", "anything at all"]
+}
+
+test "each Forget button takes out the occasion beside it" {
+  (row, occasion) = each((1, 1), (2, 2), (3, 4), (4, 5), (5, 7), (6, 8))
+  tab = open_with(long_story())
+  tab.click(role(:button, "wug"))
+  tab.click(css(".occasions li:nth-child({row}) button"))
+
+  var expected = copy long_story().pet().diary
+  expected.remove(occasion)
+  expect saved_family(tab).pet().diary == expected
 }
 
 test "an occasion that the guess goes against is marked" {
@@ -175,7 +243,7 @@ test "Rename reaches the pets that aren't out, and keeps clear of their words" {
   tab.click("Rename")
   expect tab.texts(role(:alert)) == ["The family already has a word “wug”."]
 
-  tab.type("New spelling", "grub")
+  tab.type("New spelling", "Grub!")
   tab.click("Rename")
   tab.click("Close")
   tab.click("Family")
