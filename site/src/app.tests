@@ -113,3 +113,15 @@ test "a save that can't be read is owned up to, and the new pet works" {
   teach_dinner(tab)
   expect words(tab) == ["nom"] and not tab.is_visible(role(:alert))
 }
+
+test "a lesson that can't be saved is owned up to, and is saved with the next that can" {
+  tab = open_tab("/")
+  teach_dinner(tab)
+  tab.set_storage_full(true)
+  teach(tab, "wug", "Point", "red ball")
+  expect words(tab) == ["wug", "nom"] and tab.has_text(css("body"), "couldn't be saved")
+  tab.set_storage_full(false)
+  teach(tab, "zib", "Point", "red duck")
+  tab.reload()
+  expect words(tab) == ["zib", "wug", "nom"]
+}
