@@ -61,21 +61,8 @@ pub proof fn forgetting_spares_other_words(diary: [Occasion], occasion: Int, wor
 
   spec after = without(diary, occasion)
   spec others = all_but(diary, occasion)
-  history_of_others(diary, occasion, word)
-  heard_in_history(diary, word)
   heard_in_history(others, word)
-  heard_in_history(after, word)
   if has_heard(diary, word) { history_decides(after, diary, word) }
-}
-
-proof fn history_of_others(diary: [Occasion], occasion: Int, word: Text) {
-  require not (diary.get(occasion) is some(forgotten) and forgotten.words.has(word))
-
-  claim history(all_but(diary, occasion), word) == history(diary, word)
-
-  if 0 <= occasion < diary.size {
-    prove diary == diary[..occasion] + [diary[occasion]] + diary[occasion + 1..]
-  }
 }
 
 proof fn heard_in_history(diary: [Occasion], word: Text) {
@@ -131,7 +118,6 @@ proof fn same_speech(trimmed: [Occasion], diary: [Occasion], known: [Text]) {
   if diary.size > 0 {
     spec last = diary.size - 1
     same_speech(trimmed[..last], diary[..last], known)
-    prove trimmed == trimmed[..last] + [trimmed[last]] and diary == diary[..last] + [diary[last]]
   }
 }
 

@@ -158,7 +158,6 @@ proof fn same_words_spoken(diary: [Occasion], renaming: Renaming) {
   if diary.size > 0 {
     spec earlier = diary[..diary.size - 1]
     same_words_spoken(earlier, renaming)
-    spoken_last(diary)
   }
 }
 
@@ -170,12 +169,4 @@ proof fn same_firsts(spoken: [Text], renaming: Renaming, words: [Text]) {
   claim firsts(spoken).all(word => words.has(word))
 
   if spoken.size > 0 { same_firsts(spoken[..spoken.size - 1], renaming, words) }
-}
-
-proof fn spoken_last(diary: [Occasion]) {
-  require diary.size > 0
-
-  spec last = diary[diary.size - 1]
-  spec earlier = spoken_words(diary[..diary.size - 1])
-  claim spoken_words(diary) == if last.telling == :said { earlier + last.words } else { earlier }
 }
