@@ -14,7 +14,7 @@ import ./views/talk_bar { TalkBar }
 // No handler can wipe the family without asking.
 claim before household.start_over() { dialog.confirm returned true }
 
-// Nor can one forget the only time that a word was said.
+// Nor can one make a pet lose a word altogether.
 claim before play.forget(occasion) {
   any forgetting.words_resting_on(_, checked) returned lost {
     checked == occasion and (lost.is_empty() or dialog.confirm returned true)

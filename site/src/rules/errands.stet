@@ -94,6 +94,8 @@ pub spec fn singles_out(entry: Entry, wanted: Scene) -> Bool {
 fn describe(wanted: Scene, entries: [Entry]) -> List<Entry> {
   claim every entry in result { entries.has(entry) and entry.guess().fits(wanted) }
   claim result.is_empty() == not entries.any(entry => singles_out(entry, wanted))
+
+  // This one only restates the loop, for the proof in errands_renamed.stet.
   claim result == picks(entries.filter(entry => entry.guess().fits(wanted)), scenes, longest_wish)
 
   usable = entries.filter(entry => entry.guess().fits(wanted))

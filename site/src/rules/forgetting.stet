@@ -7,6 +7,8 @@ import ./vote { is_backed, the_vote_decides, votes_against, wins }
 // hidden, and skew the word if it were ever taught again.
 pub fn without(diary: [Occasion], occasion: Int) -> List<Occasion> {
   spec others = all_but(diary, occasion)
+
+  // All else that was said is kept, and so is every other occasion of a word that's still known.
   claim spoken_words(result) == spoken_words(others)
   claim every word: Text {
     history(result, word) == if spoken_words(others).has(word) { history(others, word) } else { [] }
@@ -17,19 +19,7 @@ pub fn without(diary: [Occasion], occasion: Int) -> List<Occasion> {
   prove rest == others
   trimmed =
     rest.map(kept => Occasion { ..kept, words: kept.words.filter(word => has_heard(rest, word)) })
-  prove every word: Text { has_heard(rest, word) == spoken_words(rest).has(word) }
-  prove every at in 0..rest.size { is_trimmed(trimmed[at], rest[at], spoken_words(rest)) } by {
-    filter_same(rest[at].words, word => has_heard(rest, word), word => spoken_words(rest).has(word))
-  }
-
-  proof same_speech(trimmed, rest, spoken_words(rest))
-  prove every word: Text {
-    history(trimmed.filter(kept => not kept.words.is_empty()), word)
-      == if spoken_words(rest).has(word) { history(rest, word) } else { [] }
-  } by {
-    same_history(trimmed, rest, spoken_words(rest), word)
-  }
-
+  proof trimming_keeps_what_was_heard(trimmed, rest)
   trimmed.filter(kept => not kept.words.is_empty())
 }
 
@@ -101,6 +91,31 @@ proof fn votes_in_history(meaning: Meaning, diary: [Occasion], word: Text) {
     == history(diary, word).any(it => it.telling != :no and meaning.fits(it.scene))
 
   if diary.size > 0 { votes_in_history(meaning, diary[..diary.size - 1], word) }
+}
+
+proof fn trimming_keeps_what_was_heard(trimmed: [Occasion], diary: [Occasion]) {
+  require trimmed.size == diary.size
+  require every at in 0..diary.size {
+    (trimmed[at].teacher, trimmed[at].telling, trimmed[at].scene)
+        == (diary[at].teacher, diary[at].telling, diary[at].scene)
+      and trimmed[at].words == diary[at].words.filter(word => has_heard(diary, word))
+  }
+
+  spec left = trimmed.filter(kept => not kept.words.is_empty())
+  spec known = spoken_words(diary)
+  claim spoken_words(left) == known
+  claim every word: Text {
+    history(left, word) == if known.has(word) { history(diary, word) } else { [] }
+  } by {
+    same_history(trimmed, diary, known, word)
+  }
+
+  prove every word: Text { has_heard(diary, word) == known.has(word) }
+  prove every at in 0..diary.size { is_trimmed(trimmed[at], diary[at], known) } by {
+    filter_same(diary[at].words, word => has_heard(diary, word), word => known.has(word))
+  }
+
+  same_speech(trimmed, diary, known)
 }
 
 spec fn is_trimmed(after: Occasion, before: Occasion, known: [Text]) -> Bool {
