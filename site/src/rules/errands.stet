@@ -64,13 +64,10 @@ fn is_treat(scene: Scene) -> Bool {
 // It's none if the pet has no word for anything that it might want.
 pub fn wish(diary: [Occasion], luck: u32) -> Wish? {
   claim (result is not none) == any scene in scenes {
-    is_treat(scene) and any entry in dictionary(diary) { singles_out(entry, scene) }
+    is_meal_or_game(scene) and any entry in dictionary(diary) { singles_out(entry, scene) }
   }
 
-  claim if result is some(wished) {
-    wished.scene.deed == if wished.scene.thing.is_food { Deed.feed } else { Deed.play }
-  }
-
+  claim if result is some(wished) { is_meal_or_game(wished.scene) }
   claim if result is some(wished) {
     wished.words.size > 0 and every entry in wished.words {
       has_heard(diary, entry.word)
@@ -83,6 +80,11 @@ pub fn wish(diary: [Occasion], luck: u32) -> Wish? {
   sayable = scenes.filter(scene => is_treat(scene) and not describe(scene, entries).is_empty())
   scene = try sayable.min_by(scene => shuffled(scene, luck))
   Wish { scene, words: describe(scene, entries) }
+}
+
+// This is kept apart from `is_treat`, so that a slip there can't change the claims too.
+pub spec fn is_meal_or_game(scene: Scene) -> Bool {
+  scene.deed == if scene.thing.is_food { Deed.feed } else { Deed.play }
 }
 
 // A word that fits everything is no use for asking.

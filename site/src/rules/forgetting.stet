@@ -31,6 +31,7 @@ pub fn words_resting_on(diary: [Occasion], occasion: Int) -> List<Text> {
   }
 
   rest = without(diary, occasion)
+  prove every word: Text { has_heard(rest, word) == spoken_words(rest).has(word) }
   vocabulary(diary).filter(word => not has_heard(rest, word))
 }
 
