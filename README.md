@@ -26,23 +26,32 @@ All that's saved for a pet is its diary of occasions. For each word, it keeps th
 
 ## The rules, and how they're checked
 
-The rules are in site/src/rules/, which has no vars or views. The proofs are about calls that return.
+The rules are in site/src/rules/, prompt.stet and acting.stet, which have no vars or views. The proofs are about calls that return, and they stop where the page begins: that a button hands a rule the right pet, word and scene, and that a view draws the answer, is only tested.
 
 | Rule | Proved | Only tested |
 |-|-|-|
-| It uses only words it has heard | The dictionary has just the words that were said to the pet. Every word of a wish is one of those, and fits what's wished for. A baby is taught only words that its parent has heard. | That the speech bubble shows no other words, through generated games. That a pet which has the words does make wishes. |
-| Each guess points to real occasions | A word's clues are exactly the diary's occasions that have that word. Every guess fits at least one occasion when the word was used or agreed to. No meaning with such an occasion has fewer against it. A meaning that it can think of, and that you use consistently, is never ruled out. | That a word's page lists those occasions. What each meaning covers, and how it's put into English. |
-| When two meanings fit equally well, it asks with an example that separates them | The next question is about a word with a tie, and no tie is overlooked. Its example fits one of the tied meanings and not another. | That such an example always exists. That is checked on every call, and a test finds that no two of the 134 meanings fit the same scenes. That seven honest answers settle any meaning from any one example. That the pet holds the example up. |
-| Renaming every word changes nothing it learns | If no two words are merged, each renamed word has the same clues, guess and doubts, and the words are in the same order. | That it also fetches, wishes and teaches the same. That the Rename button never merges two words. Splitting a phrase into words. |
+| It uses only words it has heard | The dictionary has just the words that were said to the pet. Every word of a wish is one of those, and fits what's wished for. A baby is taught only words that its parent has heard. The pet's moves add no words to those that they're given. | That whichever pet is out has heard every word in its bubble and its question. That's checked after each event of every page test, but not in the released page. |
+| Each guess points to real occasions | A word's clues are exactly the diary's occasions that have that word. Its tied meanings are exactly those that fit an occasion when it was used or agreed to, and have the fewest occasions against them. A meaning that it can think of, and that you use consistently, is never ruled out. | That a word's page lists those occasions. What each meaning covers, which the proofs take as given. All 134 are tested against their English, and a hand-written account of the house. |
+| When two meanings fit equally well, it asks with an example that separates them | Every tie has such an example. The next question is about a word with a tie, and no tie is overlooked. Its example fits one of the tied meanings and not another, and is what the pet is posed with. | That the page shows that example, and saves your answer against it. That a question goes when its tie does. That seven honest answers settle any meaning from any one example. |
+| Renaming every word changes nothing it learns | Renaming a word respells it for every pet, and changes nothing else. It's refused exactly when that spelling is another word of any pet's, so no two words merge. After that, or any renaming that merges no words, the dictionary has the same clues, guesses and doubts in the same order, and gives the same next question. With the same luck, it gives the same fetch and the same wish. | That a baby gets the same lessons. That the Rename form passes on the word and the spelling. Splitting a phrase into words. |
 | Misunderstandings are handed down | A baby ends up sure of exactly its parent's guess, for every word. It learns that from occasions, and not by copying. | That the teaching always finishes, which is checked for all 134 meanings. |
+| Each pet has its own diary | A lesson or an answer adds one occasion for the pet that's out. No change to a family loses a pet or alters its parent, and only renaming touches a pet that isn't out. | Saving, and using two tabs. |
+| Forgetting loses just that occasion | The other lessons are kept, and so are the answers about any word that's still known. The answers about a lost word go. A word that wasn't part of the occasion keeps its guess and its doubts. | That each Forget button is for the occasion beside it. |
+| It takes its words literally | No scene fits more of the words that it's sent with than the one that it fetches. It has a wish exactly when it has a word that fits some meal or game, and doesn't fit everything. It takes what it wished for, and refuses a gift exactly when one of the wish's words doesn't fit. The word that it blames is one of those that don't. | Picking out the words of your phrase that it knows. That the caption and the bubble name the blamed word. |
 
-It's also proved that of the words in your phrase that the pet knows, no scene fits more than the one that it fetches, and that the pet refuses a gift exactly when one of its own words doesn't fit. Start over can't happen without a yes, which is a proof that rests on Stet's experimental model of a page. Everything else about the page is only tested, including forgetting, saving and using two tabs.
+Three more proofs are about the page's handlers, and rest on Stet's experimental model of a page:
+
+- Start over can't happen without a yes.
+- Forgetting is always preceded by a check for words that it would lose, and by a yes if there are any. That the check reads the right pet's diary is only tested.
+- Changing pets, forgetting, renaming, hatching and starting over each interrupt the pet. That they do so after the change, and that another tab's change does too, is only tested.
+
+interruptions.tests cuts short each way that a pet can speak, by changing pets, forgetting, renaming and starting over, from the same tab and from another. promises.tests plays generated games in two tabs, against a tally of what each pet has heard. In those tests a tab hears of another's change at once, so a click in the instant before it does is untried.
 
 ## The code
 
 | In site/src/ | What it has |
 |-|-|
-| rules/ | The house, meanings, guessing, the diary, errands, upbringing and the family |
+| rules/ | The house, meanings, guessing, the diary, errands, forgetting, renaming, upbringing and the family. vote.stet and errands_renamed.stet are only proofs |
 | household.stet | The saved family |
 | play.stet, prompt.stet | What the person can do, and what the pet is waiting to hear |
 | acting.stet | The pet's moves, which are only for show |
