@@ -76,8 +76,13 @@ pub fn wish(diary: [Occasion], luck: u32) -> Wish? {
     }
   }
 
+  // These two only restate the code, for the proof in errands_renamed.stet.
+  claim result?.scene == wishable(dictionary(diary)).min_by(scene => shuffled(scene, luck))
+  claim if result is some(wished) { wished.words == description(wished.scene, dictionary(diary)) }
+
   entries = dictionary(diary)
   sayable = scenes.filter(scene => is_treat(scene) and not describe(scene, entries).is_empty())
+  prove sayable == wishable(entries) by { unfold wishable(entries) }
   scene = try sayable.min_by(scene => shuffled(scene, luck))
   Wish { scene, words: describe(scene, entries) }
 }
@@ -98,8 +103,9 @@ fn describe(wanted: Scene, entries: [Entry]) -> List<Entry> {
   claim result.is_empty() == not entries.any(entry => singles_out(entry, wanted))
 
   // This one only restates the loop, for the proof in errands_renamed.stet.
-  claim result == picks(entries.filter(entry => entry.guess().fits(wanted)), scenes, longest_wish)
+  claim result == description(wanted, entries)
 
+  proof unfold description(wanted, entries)
   usable = entries.filter(entry => entry.guess().fits(wanted))
   var words = List<Entry>(), possible = scenes.list()
   for _ in 0..longest_wish {

@@ -67,18 +67,37 @@ pub proof fn renaming_keeps_the_wish(
     is_translation(now.words, was.words, spelling)
   }
 
-  spec new = dictionary(after)
-  spec earlier = dictionary(before)
-  prove every scene: Scene {
-    is_translation(describe(scene, new), describe(scene, earlier), spelling)
-  } by {
-    same_description(new, earlier, spelling, scene)
+  same_wishable(dictionary(after), dictionary(before), spelling)
+  if wish(before, luck) is some(was) {
+    same_description(dictionary(after), dictionary(before), spelling, was.scene)
   }
+}
 
+// The scenes that `wish` chooses among, and the words that it asks with.
+spec fn wishable(entries: [Entry]) -> [Scene] {
+  opaque
+
+  scenes.filter(scene => is_meal_or_game(scene) and entries.any(entry => singles_out(entry, scene)))
+}
+
+spec fn description(wanted: Scene, entries: [Entry]) -> [Entry] {
+  opaque
+
+  picks(entries.filter(entry => entry.guess().fits(wanted)), scenes, longest_wish)
+}
+
+proof fn same_wishable(after: [Entry], before: [Entry], spelling: pure fn(Text) -> Text) {
+  require is_translation(after, before, spelling)
+
+  claim wishable(after) == wishable(before)
+
+  unfold wishable(after)
+  unfold wishable(before)
+  prove every at in 0..before.size { after[at].guess() == before[at].guess() }
   filter_same(
     scenes,
-    scene => is_treat(scene) and not describe(scene, new).is_empty(),
-    scene => is_treat(scene) and not describe(scene, earlier).is_empty(),
+    scene => is_meal_or_game(scene) and after.any(entry => singles_out(entry, scene)),
+    scene => is_meal_or_game(scene) and before.any(entry => singles_out(entry, scene)),
   )
 }
 
@@ -90,8 +109,10 @@ proof fn same_description(
 ) {
   require is_translation(after, before, spelling)
 
-  claim is_translation(describe(scene, after), describe(scene, before), spelling)
+  claim is_translation(description(scene, after), description(scene, before), spelling)
 
+  unfold description(scene, after)
+  unfold description(scene, before)
   filter_translation(after, before, spelling, entry => entry.guess().fits(scene))
   same_picks(
     after.filter(entry => entry.guess().fits(scene)),
