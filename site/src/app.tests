@@ -125,3 +125,14 @@ test "a lesson that can't be saved is owned up to, and is saved with the next th
   tab.reload()
   expect words(tab) == ["zib", "wug", "nom"]
 }
+
+// A browser writes `:local` to disk up to a minute late, so a crash puts it back as it was.
+test "lessons outlast a crash of the browser" {
+  tab = open_tab("/")
+  teach_dinner(tab)
+  on_disk = tab.stored(:local, "family")
+  teach(tab, "wug", "Point", "red ball")
+  tab.store(:local, "family", on_disk, is_heard: false)
+  tab.reload()
+  expect words(tab) == ["wug", "nom"]
+}
