@@ -16,7 +16,7 @@ It's written in Stet, whose pages are experimental. It has only been tried in Ch
 - **Read its dictionary.** Each word shows everything that the pet thinks it covers. Open one to see the occasions behind the guess, to make the pet forget one, or to respell the word.
 - **Hatch an egg,** under Family. The parent teaches the baby all that it believes. You can go on teaching any pet, and see where their words part company.
 
-The family is saved in the browser, and its open tabs share it.
+The family is saved in the browser, where it outlasts a crash, and its open tabs share it.
 
 ## How it learns
 

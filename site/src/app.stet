@@ -27,7 +27,7 @@ claim never uses Family.visit except [play.visit]
 claim never uses Family.forget except [play.forget]
 claim never uses Family.rename except [play.rename]
 claim never uses Family.hatch except [play.hatch]
-claim never uses Family.new except [play.start_over, household.store]
+claim never uses Family.new except [play.start_over, household.old_store]
 
 view Page() {
   var picked = Thing.kibble
@@ -39,7 +39,7 @@ view Page() {
     </header>
     if household.is_unreadable {
       <p class="alert warning" role="alert">
-        "The pets that were saved here couldn't be read, so this is a new one."
+        "The pets that were last saved here couldn't be read."
       </p>
     }
     <section class="play" aria-label="Play">

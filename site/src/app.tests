@@ -1,5 +1,8 @@
-import test_tabs { css, open_tab, role, wait }
-import ./playing { caption, guesses, held, teach, teach_dinner, words }
+import json
+import test_tabs { css, open_blank_tab, open_tab, role, wait }
+import ./playing { caption, guesses, held, saved_family, teach, teach_dinner, words }
+import ./rules/family { Family }
+import ./rules/helpers { said }
 
 with test_tabs
 
@@ -107,7 +110,7 @@ test "the longest phrase fits on a phone, and the buttons stay put when a questi
 
 test "a save that can't be read is owned up to, and the new pet works" {
   tab = open_tab("/")
-  tab.store(:local, "family", `{"pets":[],"visiting":3}`)
+  tab.store(each(:unsent, :local), "family", `{"pets":[],"visiting":3}`)
   tab.reload()
   expect tab.has_text(role(:alert), "couldn't be read")
   teach_dinner(tab)
@@ -135,4 +138,25 @@ test "lessons outlast a crash of the browser" {
   tab.store(:local, "family", on_disk, is_heard: false)
   tab.reload()
   expect words(tab) == ["wug", "nom"]
+}
+
+test "a family that an earlier version saved is carried on, until Start over wipes it" {
+  var family = Family()
+  family.hear(said("nom", :feed, :kibble))
+  family.hatch()
+  tab = open_blank_tab()
+  tab.store(:local, "family", json.encode(family))
+  tab.visit("/")
+  expect caption(tab) == "Moss is pleased to see you, and knows 1 word."
+
+  teach(tab, "wug", "Point", "red ball")
+  family.hear(said("wug", :point, :red_ball))
+  tab.reload()
+  expect saved_family(tab) == family and words(tab) == ["wug", "nom"]
+
+  tab.click("Family")
+  tab.click("Start over")
+  tab.click("Say goodbye")
+  tab.reload()
+  expect words(tab).is_empty() and tab.stored(:local, "family") == json.encode(Family())
 }

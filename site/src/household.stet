@@ -6,9 +6,14 @@ import ./rules/family { Family, pet_name }
 // Counts the changes that other tabs have made.
 pub var outside_changes = 0
 
-live store = storage.slot("family", Family(), on.outside_change: @outside_changes += 1)
+// Earlier versions saved here. That family stands in until its next change is saved in `store`.
+live old_store = storage.slot("family", Family())
 
-pub live is_unreadable = @store.is_unreadable
+// Of the browser's areas, only `:unsent` outlasts a crash.
+live store =
+  storage.slot("family", @old_store.value, area: :unsent, on.outside_change: @outside_changes += 1)
+
+pub live is_unreadable = @store.is_unreadable or (@store.found is none and @old_store.is_unreadable)
 pub live pets = @store.value.pets
 pub live visiting = @store.value.visiting
 pub live name = pet_name(@visiting)
@@ -24,6 +29,10 @@ pub fn known(words: [Text]) -> List<Entry> {
 pub fn hear(occasion: Occasion) { @store.change(it => it.hear(occasion)) }
 pub fn hatch() { @store.change(it => it.hatch()) }
 pub fn visit(pet: Size) { @store.change(it => it.visit(pet)) }
-pub fn start_over() { @store.set(Family()) }
 pub fn forget(occasion: Int) { @store.change(it => it.forget(occasion)) }
 pub fn rename(from: Text, to: Text) -> Bool { @store.change(it => it.rename(from, to)) }
+
+pub fn start_over() {
+  @old_store.set(Family())
+  @store.set(Family())
+}

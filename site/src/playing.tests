@@ -1,17 +1,17 @@
 // Steps and readings that the page tests share.
 import json
-import test_tabs { BrowserTab, css, open_blank_tab, role, wait }
+import test_tabs { BrowserTab, css, open_tab, role, wait }
 import ./rules/family { Family }
 
 pub fn open_with(family: Family) -> BrowserTab {
-  tab = open_blank_tab()
-  tab.store(:local, "family", json.encode(family))
-  tab.visit("/")
+  tab = open_tab("/")
+  tab.store(:unsent, "family", json.encode(family))
+  tab.reload()
   tab
 }
 
 pub fn saved_family(tab: BrowserTab) -> Family {
-  json.try_decode<Family>(tab.stored(:local, "family") else "") else panic("no family is saved")
+  json.try_decode<Family>(tab.stored(:unsent, "family") else "") else panic("no family is saved")
 }
 
 pub fn teach(tab: BrowserTab, phrase: Str, verb: Str, thing: Str) {

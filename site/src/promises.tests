@@ -84,7 +84,7 @@ test "a pet with a hundred words and a long diary still learns, and still has ba
   }
 
   tab = open_tab("/")
-  tab.store(:local, "family", json.encode(family))
+  tab.store(:unsent, "family", json.encode(family))
   teach_dinner(tab)
   expect guesses(tab).size == 101 and guesses(tab)[0] == "anything in a blue bowl"
   playing.hatch(tab)
