@@ -53,3 +53,73 @@ test "a yes to Forget that another tab has overtaken is owned up to" {
   first.click("Forget it")
   expect words(second).has("dax") and first.texts(css("dialog [role=alert]")) == [apology]
 }
+
+type OtherTab = teaches | forgets | renames | hatches | visits | starts_over
+
+fn after(other: OtherTab) -> Family {
+  var family = on_screen()
+  match other {
+    :teaches => family.hear(said("zib", :play, :red_duck))
+    :forgets => family.forget(0)
+    :renames => _ = family.rename("nom", "grub")
+    :hatches => family.hatch()
+    :visits => family.visit(1)
+    :starts_over => family = Family()
+  }
+
+  family
+}
+
+// Start over is left out, since it wipes whatever is there.
+type Press = lesson | answer | forget | forget_word | rename | hatch | visit
+
+// Gets as far as the button that saves, and returns it.
+fn get_ready(press: Press, tab: BrowserTab) -> Text {
+  match press {
+    :lesson => {
+      tab.type("Your words", "gorp")
+      "Feed"
+    }
+    :answer => {
+      _ = question(tab)
+      "No"
+    }
+    :forget => {
+      tab.click(role(:button, "wug"))
+      css(".occasions li:first-child button")
+    }
+    :forget_word => {
+      tab.click(role(:button, "nom"))
+      tab.click("Forget")
+      "Forget it"
+    }
+    :rename => {
+      tab.click(role(:button, "nom"))
+      tab.type("New spelling", "yum")
+      "Rename"
+    }
+    :hatch | :visit => {
+      tab.click("Family")
+      if press == :hatch { "Hatch an egg" } else { "Play with Moss" }
+    }
+  }
+}
+
+test "no press changes a family that isn't the one on the screen, and the tab catches up" {
+  (press, newest) = (each(Press.all), after(each(OtherTab.all)))
+  tab = open_with(on_screen())
+  button = get_ready(press, tab)
+  save_unheard(tab, newest)
+  tab.click(button)
+  expect saved_family(tab) == newest
+  expect tab.texts(role(:alert)).has(apology) and not tab.has_text(css("body"), "already has")
+
+  if tab.count(css("dialog")) > 0 { tab.click("Close") }
+  tab.click("{pet_name(newest.visiting)}'s dictionary")
+  expect Set.of(words(tab)) == Set.of(diary.vocabulary(newest.pet().diary))
+
+  var expected = newest
+  expected.hear(said("blick", :point, :red_boot))
+  teach(tab, "blick", "Point", "red boot")
+  expect saved_family(tab) == expected and not tab.is_visible(role(:alert))
+}
