@@ -8,6 +8,7 @@ import ./rules/house { Thing }
 import ./views/conversation { Conversation }
 import ./views/dictionary { Dictionary }
 import ./views/family_album { FamilyAlbum }
+import ./views/overtaken_note { OvertakenNote }
 import ./views/stage { Stage }
 import ./views/talk_bar { TalkBar }
 
@@ -42,6 +43,7 @@ view Page() {
         "The pets that were last saved here couldn't be read."
       </p>
     }
+    <OvertakenNote/>
     <section class="play" aria-label="Play">
       <Stage picked={edit @picked}/>
       <Conversation picked={@picked}/>

@@ -26,13 +26,36 @@ pub fn known(words: [Text]) -> List<Entry> {
   without_repeats(words).filter_map(word => diary.look_up(@occasions, word))
 }
 
-pub fn hear(occasion: Occasion) { @store.change(it => it.hear(occasion)) }
-pub fn hatch() { @store.change(it => it.hatch()) }
-pub fn visit(pet: Size) { @store.change(it => it.visit(pet)) }
-pub fn forget(occasion: Int) { @store.change(it => it.forget(occasion)) }
-pub fn rename(from: Text, to: Text) -> Bool { @store.change(it => it.rename(from, to)) }
+// Another tab has changed the family, and this one hadn't yet shown that.
+pub data Overtaken {}
+
+// Whether the person's latest change was dropped for that reason.
+pub var was_overtaken = false
+
+pub fn note_overtaken() { @was_overtaken = true }
+
+// A press is about the pet, the words and the occasions that were on the screen. In any other
+// family, it could reach the wrong ones.
+fn change<R: Owned>(make_change: pure fn(edit Family) -> R) -> R {
+  shown = copy @store.value
+  @was_overtaken = false
+  @store.change(it => {
+    if it != shown { fail Overtaken {} }
+    make_change(edit it)
+  }) catch overtaken {
+    note_overtaken()
+    fail overtaken
+  }
+}
+
+pub fn hear(occasion: Occasion) { change(it => it.hear(occasion)) }
+pub fn hatch() { change(it => it.hatch()) }
+pub fn visit(pet: Size) { change(it => it.visit(pet)) }
+pub fn forget(occasion: Int) { change(it => it.forget(occasion)) }
+pub fn rename(from: Text, to: Text) -> Bool { change(it => it.rename(from, to)) }
 
 pub fn start_over() {
+  @was_overtaken = false
   @old_store.set(Family())
   @store.set(Family())
 }

@@ -1,6 +1,6 @@
 // What's going on in the house, and all that the person can do there.
 import ./acting { Beat, Pose }
-import ./household
+import ./household { Overtaken }
 import ./narration
 import ./prompt { Prompt, next_question, word_by_word }
 import ./rules/diary { Occasion, Telling, has_heard }
@@ -70,7 +70,7 @@ fn tell(telling: Telling, scene: Scene, words: List<Text>) -> Text {
 }
 
 pub fn give_lesson(scene: Scene, words: List<Text>) {
-  progress = tell(:said, scene, words)
+  progress = tell(:said, scene, words) catch Overtaken(_) { return say_hello() }
   perform(progress, acting.lesson(scene, words), next_question(household.entries, words))
 }
 
@@ -118,7 +118,10 @@ pub fn answer(is_yes: Bool) {
 }
 
 fn take_answer(scene: Scene, words: List<Text>, is_yes: Bool, follow_up: Prompt? = none) {
-  progress = tell(if is_yes { :yes } else { :no }, scene, words)
+  progress = tell(if is_yes { :yes } else { :no }, scene, words) catch Overtaken(_) {
+    return say_hello()
+  }
+
   if follow_up is some(next) { return perform(progress, [], next) }
 
   is_settled = household.known(words).all(entry => entry.is_sure())
@@ -161,13 +164,13 @@ pub fn dismiss() {
 pub fn forget(occasion: Int) {
   claim start_afresh called
 
-  household.forget(occasion)
+  household.forget(occasion) catch Overtaken(_) { return say_hello() }
   start_afresh("{household.name} has forgotten all about that.")
 }
 
 // Returns false if the new spelling is already a word.
 pub fn rename(from: Text, to: Text) -> Bool {
-  claim if result { start_afresh called }
+  claim if succeeds and result { start_afresh called }
 
   if not household.rename(from, to) { return false }
   start_afresh("It's {quoted([to])} from now on. That's all the same to {household.name}.")
@@ -178,7 +181,7 @@ pub fn hatch() {
   claim perform called
 
   parent = household.visiting
-  household.hatch()
+  household.hatch() catch Overtaken(_) { return say_hello() }
   beats = acting.hatching(parent, household.visiting, household.occasions)
   perform("The egg is wobbling…", beats, :nothing)
   show_house()
@@ -187,7 +190,7 @@ pub fn hatch() {
 pub fn visit(pet: Size) {
   claim start_afresh called
 
-  household.visit(pet)
+  household.visit(pet) catch Overtaken(_) { return say_hello() }
   say_hello()
 }
 

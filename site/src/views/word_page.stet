@@ -11,6 +11,7 @@ import ../rules/meaning { Meaning }
 import ../rules/phrase { read_phrase }
 import ../wording { meaning_text, occasion_text, quoted }
 import ./dictionary { Pictures }
+import ./overtaken_note { OvertakenNote }
 
 pub view WordPage(entry: Entry, on.close, on.rename: Text) {
   <dialog.Dialog class="word-page" aria-label="The word {entry.word}" on.close={on.close()}>
@@ -20,6 +21,7 @@ pub view WordPage(entry: Entry, on.close, on.rename: Text) {
         <Icon name={icons.x}/>
       </button>
     </header>
+    <OvertakenNote/>
     <section>
       <p class="belief">
         "{household.name} {if entry.is_sure() { "is sure" } else { "thinks" }} it means "
@@ -92,7 +94,11 @@ action ask_to_forget(occasion: Int) {
   }
 
   // If another tab has changed the diary meanwhile, this may now be a different occasion.
-  if household.outside_changes == changes_seen { play.forget(occasion) }
+  if household.outside_changes == changes_seen {
+    play.forget(occasion)
+  } else {
+    household.note_overtaken()
+  }
 }
 
 view RenameForm(word: Text, on.rename: Text) {
@@ -110,7 +116,8 @@ view RenameForm(word: Text, on.rename: Text) {
       return
     }
 
-    if not play.rename(word, spelling) {
+    is_renamed = play.rename(word, spelling) catch household.Overtaken(_) { return }
+    if not is_renamed {
       @problem = "The family already has a word {quoted(words)}."
       return
     }
