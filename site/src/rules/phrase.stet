@@ -46,3 +46,7 @@ expect read_phrase("a b c d e f").size == 6
 expect read_phrase("a b c d e f g") fails Problem.too_many_words
 expect read_phrase("é".repeat(16)).size == 1
 expect read_phrase("a".repeat(17)) fails Problem.word_too_long
+
+// A phone's "‼️" is a punctuation mark, and then an invisible request to draw it in color.
+expect read_phrase("nom‼\u{fe0f}") == ["nom"]
+expect read_phrase("no\u{ad}m \u{2068}nom\u{2069}") == ["nom", "nom"]
