@@ -10,7 +10,7 @@ It's written in Stet, whose pages are experimental. It has only been tried in Ch
 
 ## How to play
 
-- **Teach.** Pick a thing, type a phrase of up to six words, and press Point, Feed or Play. Enter repeats the last button. Capitals and punctuation make no difference.
+- **Teach.** Pick a thing, type a phrase of up to six words, and press Point, Feed or Play. Enter repeats the last button. Capitals and punctuation make no difference, apart from a hyphen or an apostrophe inside a word.
 - **Answer.** When the pet is torn between meanings, it brings you an example. Say yes or no, or just carry on.
 - **Try it out.** "Fetch it" sends the pet after your phrase. "What do you want?" has it ask for something, which it also does if it's left alone for half a minute.
 - **Read its dictionary.** Each word shows everything that the pet thinks it covers. Open one to see the occasions behind the guess, to make the pet forget one, or to respell the word.

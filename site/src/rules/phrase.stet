@@ -16,7 +16,7 @@ pub fn Problem.advice(self) -> Text {
 
 // A pet can't hear capitals or punctuation, so "Nom, nom!" is the same word twice.
 pub fn read_phrase(typed: Str) -> List<Text> {
-  plain = unicode.nfc(unicode.lower(typed)).replace("’", "'")
+  plain = unicode.nfc(visible_part(unicode.lower(typed).replace("’", "'")))
   words: List<Text> = unicode.split_where(plain, is_gap)
     .map(part => Text(unicode.trim_where(part, is_silent_at_ends)))
     .filter(word => not word.is_empty())
@@ -24,6 +24,21 @@ pub fn read_phrase(typed: Str) -> List<Text> {
   if words.size > max_words { fail Problem.too_many_words }
   if words.any(word => unicode.grapheme_count(word) > max_letters) { fail Problem.word_too_long }
   words
+}
+
+// An invisible character stays only where it may shape an emoji or a joined-up letter.
+fn visible_part(lowered: Str) -> Text {
+  var kept = ""
+  for symbol in unicode.graphemes(lowered) {
+    parts = unicode.split_where(symbol, unicode.is_default_ignorable)
+    match parts[0].chars.list().first() {
+      some(base) if is_gap(base) => kept.add(" ")
+      some(base) if not is_joiner(base) and not unicode.is_lower(base) => kept.add(symbol)
+      else => kept.add(parts.join(""))
+    }
+  }
+
+  kept
 }
 
 fn is_gap(letter: Char) -> Bool {
@@ -34,7 +49,7 @@ fn is_gap(letter: Char) -> Bool {
 fn is_joiner(letter: Char) -> Bool { letter is '\'' | '-' }
 
 fn is_silent_at_ends(letter: Char) -> Bool {
-  is_joiner(letter) or letter is '\u{200b}'..='\u{200f}' | '\u{2060}' | '\u{feff}'
+  is_joiner(letter) or letter is '\u{200c}' | '\u{200d}'
 }
 
 expect read_phrase("  Nom, NOM!  ") == ["nom", "nom"]
