@@ -1,6 +1,6 @@
 import test_tabs { css, open_tab, role, wait }
 import ../playing {
-  guesses, hatch, open_with, pet_says, question, saved_family, teach, teach_dinner, words,
+  caption, guesses, hatch, open_with, pet_says, question, saved_family, teach, teach_dinner, words,
 }
 import ../rules/family { Family }
 import ../rules/helpers { said, told }
@@ -100,6 +100,21 @@ test "an occasion that the guess goes against is marked" {
   expect tab.texts(css(".denied p"))
     == ["You said that the yellow duck isn't “quack”. This one doesn't fit, but it's outvoted."]
   expect tab.count(css(".occasions .warning")) == 1
+}
+
+test "three noes aren't called outvoted by one lesson, and a fourth isn't asked for" {
+  tab = open_tab("/")
+  teach(tab, "wug", "Point", "red ball")
+  for _ in 0..3 {
+    tab.click("Fetch it")
+    wait(5s)
+    tab.click("No")
+  }
+
+  advice = caption(tab)
+  tab.click(role(:button, "wug"))
+  expect tab.count(css(".occasions .warning")) == 3
+  expect not tab.has_text(css(".occasions"), "outvoted") and not advice.contains("Keep at it!")
 }
 
 test "a thing that the pet was told no about is still a leap" {
