@@ -22,7 +22,7 @@ The family is saved in the browser, where it outlasts a crash, and its open tabs
 
 A pet can think of 134 meanings. Each is one particular thing, or up to two features (shape, color, size, spots, room, being food, eating, playing), or anything at all. So it can't learn "red or blue", "not red" or word order.
 
-All that's saved for a pet is its diary of occasions. For each word, it keeps the meanings that the fewest of that word's occasions go against. Every occasion has one vote, whether it came from you or from a parent, so a baby takes some convincing. Among tied meanings it prefers the fussy ones, and looks above all, which is how dinner comes to mean anything in a blue bowl. "Sure" means that one meaning fits better than any other, and not that it's right.
+All that's saved for a pet is its diary of occasions. For each word, it keeps the meanings that the fewest of that word's occasions go against. Every occasion has one vote, whether it came from you or from a parent, so a baby takes some convincing. A meaning also has to fit some occasion when the word was used or agreed to, so noes alone can't overturn a word's only example. Among tied meanings it prefers the fussy ones, and looks above all, which is how dinner comes to mean anything in a blue bowl. "Sure" means that one meaning fits better than any other, and not that it's right.
 
 ## The rules, and how they're checked
 

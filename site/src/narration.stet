@@ -1,8 +1,9 @@
 // The sentences under the house, which say what has just happened.
 import ./rules/diary { Entry }
 import ./rules/errands { Wish }
-import ./rules/guess { agrees }
+import ./rules/guess { Clue, agrees, has_grounds }
 import ./rules/house { Thing }
+import ./rules/meaning { meanings }
 import ./wording { meaning_text, quoted }
 
 pub fn greeting(name: Str, word_count: Int) -> Text {
@@ -28,10 +29,19 @@ pub fn progress(name: Str, words: [Text], before: [Entry], after: [Entry]) -> Te
 
   if earlier.guess() != entry.guess() { return "Oh! Now {name} thinks that {word} means {guess}." }
   if entry.clues.last() is some(latest) and not agrees(entry.guess(), latest) {
+    if not could_prevail(latest, entry) {
+      return "Hmm. {name} has nothing else to go on, so {word} still seems to mean {guess}. Show it something that is {word}."
+    }
+
     return "Hmm. That goes against what {name} has been told before, so {word} still seems to mean {guess}. Keep at it!"
   }
 
   "{name} still thinks that {word} means {guess}."
+}
+
+// A guess has to fit some use of its word, so no number of noes can overturn the only example.
+fn could_prevail(clue: Clue, entry: Entry) -> Bool {
+  meanings.any(meaning => agrees(meaning, clue) and has_grounds(meaning, entry.clues))
 }
 
 pub fn setting_off(name: Str, unknown: [Text]) -> Text {

@@ -63,7 +63,7 @@ view Reason(clue: Clue, guess: Meaning) {
     <p>
       {occasion_text(occasion, household.parent_name)}
       if not agrees(guess, clue) {
-        <small class="warning">"This one doesn't fit, but it's outvoted."</small>
+        <small class="warning">"This one goes against the guess."</small>
       }
     </p>
     // The next row slides up under the pointer, so the second half of a double click is ignored.

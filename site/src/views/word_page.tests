@@ -98,7 +98,7 @@ test "an occasion that the guess goes against is marked" {
   tab.click("No")
   tab.click(role(:button, "quack"))
   expect tab.texts(css(".denied p"))
-    == ["You said that the yellow duck isn't “quack”. This one doesn't fit, but it's outvoted."]
+    == ["You said that the yellow duck isn't “quack”. This one goes against the guess."]
   expect tab.count(css(".occasions .warning")) == 1
 }
 
@@ -114,7 +114,9 @@ test "three noes aren't called outvoted by one lesson, and a fourth isn't asked 
   advice = caption(tab)
   tab.click(role(:button, "wug"))
   expect tab.count(css(".occasions .warning")) == 3
-  expect not tab.has_text(css(".occasions"), "outvoted") and not advice.contains("Keep at it!")
+  expect not tab.has_text(css(".occasions"), "outvoted")
+  expect advice
+    == "Hmm. Pip has nothing else to go on, so “wug” still seems to mean any red ball. Show it something that is “wug”."
 }
 
 test "a thing that the pet was told no about is still a leap" {
