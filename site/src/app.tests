@@ -108,6 +108,14 @@ test "the longest phrase fits on a phone, and the buttons stay put when a questi
   expect not tab.overflows_horizontally(css("html"))
 }
 
+test "on a phone, a phrase that's said upstairs isn't cut off by the top of the picture" {
+  tab = open_tab("/")
+  tab.resize(360, 740)
+  teach(tab, "wibble wobble gorble zibble mimsy borogove", "Point", "blue bowl of buttons")
+  wait(1s)
+  expect tab.bounding_box(css(".heard")).y >= tab.bounding_box(css(".stage")).y
+}
+
 test "a save that can't be read is owned up to, and the new pet works" {
   tab = open_tab("/")
   tab.store(each(:unsent, :local), "family", `{"pets":[],"visiting":3}`)
