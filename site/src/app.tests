@@ -116,6 +116,21 @@ test "on a phone, a phrase that's said upstairs isn't cut off by the top of the 
   expect tab.bounding_box(css(".heard")).y >= tab.bounding_box(css(".stage")).y
 }
 
+test "the longest phrase stays inside the picture, whichever thing it's said about" {
+  set_time_limit(120s)
+  tab = open_tab("/")
+  tab.set_reduced_motion(true)
+  tab.resize(each(360, 1280), 800)
+  tab.type("Your words", "wobblegobblewump ".repeat(6))
+  for thing in Thing.all {
+    tab.type("Thing", thing.name)
+    tab.click("Point")
+    (bubble, stage) = (tab.bounding_box(css(".heard")), tab.bounding_box(css(".stage")))
+    expect stage.x <= bubble.x and bubble.x + bubble.width <= stage.x + stage.width
+    expect stage.y <= bubble.y and bubble.y + bubble.height <= stage.y + stage.height
+  }
+}
+
 test "a save that can't be read is owned up to, and the new pet works" {
   tab = open_tab("/")
   tab.store(each(:unsent, :local), "family", `{"pets":[],"visiting":3}`)
