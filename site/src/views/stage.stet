@@ -68,16 +68,18 @@ view Parent(number: Size, pose: Pose) {
 }
 
 // Bubbles are HTML, so that a long phrase wraps, and can still be read on a phone. Shifting one by
-// the same share of its own width as of the stage's keeps it inside.
+// the same share of its own width as of the stage's keeps it inside. It rises by no more than
+// the room above it, which is measured in hundredths of the stage's width.
 view Heard(words: Str, place: (Int, Int)) {
   live across = place.0 * 100 / rooms.width
   live down = (place.1 - 96) * 100 / rooms.height
+  live headroom = @down * rooms.height / rooms.width
 
   <p
     class="bubble heard"
     style.left="{@across}%"
     style.top="{@down}%"
-    style.translate="{-@across}% -100%"
+    style.translate="{-@across}% max(-100%, {-@headroom}cqi)"
   >
     <span class="tail" style.left="{@across.clamp(15, 85)}%"></span>
     {words}
