@@ -18,9 +18,12 @@ fn times_shown(entries: [Entry], thing: Thing) -> Int {
 // that, and it likes to try a thing that it hasn't been shown, which is how its mistakes come out.
 pub fn fetch(entries: [Entry], luck: u32) -> Scene? {
   claim (result is none) == entries.is_empty()
+
+  // This counts for itself, so that a slip in `words_fitting` can't change the claim too.
   claim if result is some(brought) {
     every scene in scenes {
-      words_fitting(entries, scene) <= words_fitting(entries, brought)
+      entries.count(entry => entry.guess().fits(scene))
+        <= entries.count(entry => entry.guess().fits(brought))
     }
   }
 

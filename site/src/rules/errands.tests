@@ -19,6 +19,11 @@ test "two words pick out what neither would alone" (luck: u32) {
   expect fetch(dictionary(red_and_ball), luck) == Scene { deed: :point, thing: :red_ball }
 }
 
+test "when nothing fits every word, it brings what fits the most" (luck: u32) {
+  entries = dictionary(red_and_ball + [said("quack", :point, :blue_duck)])
+  expect fetch(entries, luck) == Scene { deed: :point, thing: :red_ball }
+}
+
 test "a word for playing makes it play with what it fetches" (luck: u32) {
   diary = [
     said("whee", :play, :red_ball), said("whee", :play, :milk), said("wug", :point, :blue_duck),
