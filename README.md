@@ -8,11 +8,18 @@ Teach a creature your own made-up words by using them around the house, then fin
 
 It's written in Stet, whose pages are experimental. It has only been tried in Chromium.
 
+## Questions for the owner
+
+- **Should a pet give up on a word whose only example you've refused?** Today it keeps its guess, and may fetch the same thing again, until you show it another example or make it forget. It could instead list the word with no meaning.
+- **Should there be a way to download a family, and load it again?** Today the browser has the only copy. An unreadable save can't be recovered from the page. If a save fails for lack of room, and another tab then saves, the first tab goes on warning that it can't save, and its lessons go when it's closed.
+- **Should Forget have an undo?** Today it asks first only if a word would be lost altogether, and it removes the occasion for every word of the phrase.
+- **Should capitals follow German and Turkish rules?** Today "Straße" and "STRASSE" are two words, as are "İpek" and "ipek". Joining them would mean respelling words that are already saved.
+
 ## How to play
 
 - **Teach.** Pick a thing, type a phrase of up to six words, and press Point, Feed or Play. Enter repeats the last button. Capitals and punctuation make no difference, apart from a hyphen or an apostrophe inside a word.
 - **Answer.** When the pet is torn between meanings, it brings you an example. Say yes or no, or just carry on.
-- **Try it out.** "Fetch it" sends the pet after your phrase. "What do you want?" has it ask for something, which it also does if it's left alone for half a minute.
+- **Try it out.** "Fetch it" sends the pet after your phrase. "What do you want?" has it ask for something, which it also does if it's left alone for half a minute with no question waiting.
 - **Read its dictionary.** Each word shows everything that the pet thinks it covers. Open one to see the occasions behind the guess, to make the pet forget one, or to respell the word.
 - **Hatch an egg,** under Family. The parent teaches the baby all that it believes. You can go on teaching any pet, and see where their words part company.
 
@@ -35,7 +42,7 @@ The rules are in site/src/rules/, prompt.stet and acting.stet, which have no var
 | When two meanings fit equally well, it asks with an example that separates them | Every tie has such an example. The next question is about a word with a tie, and no tie is overlooked. Its example fits one of the tied meanings and not another, and is what the pet is posed with. | That the page shows that example, and saves your answer against it. That a question goes when its tie does. That seven honest answers settle any meaning from any one example. |
 | Renaming every word changes nothing it learns | Renaming a word respells it for every pet, and changes nothing else. It's refused exactly when that spelling is another word of any pet's, so no two words merge. After that, or any renaming that merges no words, the dictionary has the same clues, guesses and doubts in the same order, and gives the same next question. With the same luck, it gives the same fetch and the same wish. | That a baby gets the same lessons. That the Rename form passes on the word and the spelling. Splitting a phrase into words. |
 | Misunderstandings are handed down | A baby ends up sure of exactly its parent's guess, for every word. It learns that from occasions, and not by copying. | That the teaching always finishes, which is checked for all 134 meanings. |
-| Each pet has its own diary | A lesson or an answer adds one occasion for the pet that's out. No change to a family loses a pet or alters its parent, and only renaming touches a pet that isn't out. | Saving, and using two tabs. |
+| Each pet has its own diary | A lesson or an answer adds one occasion for the pet that's out. Apart from Start over, no change to a family loses a pet or alters its parent, and only renaming touches a pet that isn't out. | Saving, and using two tabs. A real crash has only been tried by hand. |
 | Forgetting loses just that occasion | The other lessons are kept, and so are the answers about any word that's still known. The answers about a lost word go. A word that wasn't part of the occasion keeps its guess and its doubts. | That each Forget button is for the occasion beside it. |
 | It takes its words literally | No scene fits more of the words that it's sent with than the one that it fetches. It has a wish exactly when it has a word that fits some meal or game, and doesn't fit everything. It takes what it wished for, and refuses a gift exactly when one of the wish's words doesn't fit. The word that it blames is one of those that don't. | Picking out the words of your phrase that it knows. That the caption and the bubble name the blamed word. |
 
