@@ -8,22 +8,35 @@ Teach a creature your own made-up words by using them around the house, then fin
 
 It's written in Stet, whose pages are experimental. It has only been tried in Chromium.
 
-## Questions for the owner
-
-- **Should a pet give up on a word whose only example you've refused?** Today it keeps its guess, and may fetch the same thing again, until you show it another example or make it forget. It could instead list the word with no meaning.
-- **Should there be a way to download a family, and load it again?** Today the browser has the only copy. An unreadable save can't be recovered from the page. If a save fails for lack of room, and another tab then saves, the first tab goes on warning that it can't save, and its lessons go when it's closed.
-- **Should Forget have an undo?** Today it asks first only if a word would be lost altogether, and it removes the occasion for every word of the phrase.
-- **Should capitals follow German and Turkish rules?** Today "Straße" and "STRASSE" are two words, as are "İpek" and "ipek". Joining them would mean respelling words that are already saved.
-
 ## How to play
 
 - **Teach.** Pick a thing, type a phrase of up to six words, and press Point, Feed or Play. Enter repeats the last button. Capitals and punctuation make no difference, apart from a hyphen or an apostrophe inside a word.
 - **Answer.** When the pet is torn between meanings, it brings you an example. Say yes or no, or just carry on.
 - **Try it out.** "Fetch it" sends the pet after your phrase. "What do you want?" has it ask for something, which it also does if it's left alone for half a minute with no question waiting.
 - **Read its dictionary.** Each word shows everything that the pet thinks it covers. Open one to see the occasions behind the guess, to make the pet forget one, or to respell the word.
+- **Say what you meant,** on a word's page. Tick the things, choose "whatever we do", "only eating" or "only playing", and save. The page then scores the pet's guess, and pictures where it's wrong.
+- **Put the pet right,** from the same page. It brings examples for you to answer until it has understood.
 - **Hatch an egg,** under Family. The parent teaches the baby all that it believes. You can go on teaching any pet, and see where their words part company.
 
 The family is saved in the browser, where it outlasts a crash, and its open tabs share it. A press that another tab's change has overtaken doesn't count, and the page says so.
+
+## Notes
+
+- A word has one note for the whole family, with at least one thing in it. It follows a renaming, lasts while any pet knows the word, and is saved like a lesson.
+- A pet can't read your notes. Saving, changing or removing one doesn't even interrupt its question, fetch or wish, in that tab or another.
+- A pet agrees with you on a thing if its guess and your note give the same answer for pointing at, eating and playing with it. "Understood" means that it agrees on all 24, whether or not it's "Sure". The score is for the saved note, and not for ticks that you haven't saved.
+- If none of a pet's meanings would score 24, the note is too subtle. The page names the one that scores highest, with ties going to the one that a pet prefers, and you can settle for that.
+- Any other note that isn't understood can be put right. Each answer is one ordinary occasion, even if it contradicts your note. True answers always end in "Understood", and eight are enough for a word with one occasion. A long, wrong history has to be outvoted, so it takes more, and the same example may come up again.
+- Later ends that early. So do changing or removing that word's note, and whatever drops any question, such as a lesson, a fetch, a reload or another tab's change to the pets.
+
+## Limits
+
+- A pet keeps its guess when its only example is refused, and may fetch the same thing again. Show it another example, put it right, or make it forget.
+- There's no download. The browser has the only copy of a family, and the page can't recover a save that it can't read.
+- Forget has no undo. It asks first only if a word would be lost altogether, and it removes the occasion for every word of the phrase.
+- Capitals don't follow German or Turkish rules, so "Straße" and "STRASSE" are two words, as are "İpek" and "ipek".
+
+**If a tab says that it can't save,** keep it open, and leave the game's other tabs alone. Make room on the device, without clearing this site's data, and then teach one more lesson, which saves the rest with it. If another tab has saved in the meantime, the first can't save again. Write down its unsaved lessons and notes, reload it, and give them again.
 
 ## How it learns
 
