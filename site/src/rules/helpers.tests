@@ -1,8 +1,13 @@
 import ./diary { Occasion, Telling }
-import ./house { Deed, Scene, Thing }
+import ./house { Deed, Scene, Shape, Thing }
 import ./meaning { Meaning }
 
 pub const blue_bowl = Meaning.both(:shape(:bowl), :color(:blue))
+
+pub const foods: List<Thing> =
+  [:kibble, :fish, :noodles, :cocoa, :green_apple, :red_apple, :milk, :yellow_apple]
+
+pub fn things_shaped(shape: Shape) -> List<Thing> { Thing.all.filter(it => it.shape == shape) }
 
 pub fn told(telling: Telling, phrase: Str, deed: Deed, thing: Thing) -> Occasion {
   words = phrase.words().list().map(word => Text(word))
