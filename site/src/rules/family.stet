@@ -1,7 +1,8 @@
-// The pets, which are all that's saved.
+// The pets and the person's notes, which are all that's saved.
 import json { Json }
-import ./diary { Occasion, dictionary }
+import ./diary { Occasion, dictionary, has_heard }
 import ./forgetting { without }
+import ./note { Note }
 import ./renaming {
   Renaming, is_respelled, is_translation, one_new_spelling, renamed, spelling_after,
 }
@@ -10,12 +11,20 @@ import ./upbringing { bring_up }
 // `parent` is a place in the family's list.
 pub data Pet { parent: Size? = none, diary: List<Occasion> = [] }
 
-// `visiting` is the pet that's out in the house.
-pub type Family { pub readonly pets: List<Pet>, pub readonly visiting: Size }
+// `visiting` is the pet that's out in the house. The notes are kept apart from the diaries, which
+// are all that a pet's rules are given.
+pub type Family {
+  pub readonly pets: List<Pet>,
+  pub readonly visiting: Size,
+  pub readonly notes: Map<Text, Note> = Map(),
+}
   claim @visiting < @pets.size
   claim every at in 0..@pets.size {
     if @pets[at].parent is some(parent) { parent < at }
   }
+  // No note lies hidden, to turn up if its word is taught again.
+  // allow(slow-guard): each note is ticked by hand, so there are few.
+  claim every word, _ in @notes { is_known(@pets, word) }
   // No change loses a pet or gives it another parent, including one that's added later.
   claim every method {
     @pets.size >= old @pets.size
@@ -25,11 +34,13 @@ pub type Family { pub readonly pets: List<Pet>, pub readonly visiting: Size }
   claim every method except [rename] {
     every at in 0..old @pets.size { at == old @visiting or @pets.get(at) == (old @pets)[at] }
   }
+  // Teaching, hatching and changing pets leave the notes alone.
+  claim every method except [set_note, forget, rename] { @notes == old @notes }
 
 pub Family is Json
 
 pub fn Family.new() -> Family {
-  claim result.pets.size == 1 and result.pets[0].diary.is_empty()
+  claim result.pets.size == 1 and result.pets[0].diary.is_empty() and result.notes.is_empty()
 
   Family { pets: [Pet {}], visiting: 0 }
 }
@@ -53,8 +64,27 @@ pub fn Family.hear(edit self, occasion: Occasion) {
 pub fn Family.forget(edit self, occasion: Int) {
   claim @visiting == old @visiting and @pets.size == old @pets.size
   claim @pets[@visiting].diary == without(old @pet().diary, occasion)
+  claim every word: Text {
+    @notes.get(word) == if is_known(@pets, word) { (old @notes).get(word) } else { none }
+  }
 
   @pets[@visiting].diary = without(@pet().diary, occasion)
+  @notes.retain((word, _) => is_known(@pets, word))
+}
+
+// Saves a word's note, or removes it if `note` is none. A word that no pet knows can't have one.
+pub fn Family.set_note(edit self, word: Text, note: Note?) {
+  claim identical(@pets, old @pets) and @visiting == old @visiting
+  claim if is_known(@pets, word) { @notes.get(word) == note }
+  claim every other: Text {
+    other == word or @notes.get(other) == (old @notes).get(other)
+  }
+
+  if note is some(meant) and is_known(@pets, word) {
+    @notes[word] = meant
+  } else {
+    _ = @notes.swap_remove(word)
+  }
 }
 
 pub fn Family.hatch(edit self) {
@@ -75,6 +105,15 @@ pub fn Family.rename(edit self, from: Text, to: Text) -> Bool {
   claim if result {
     every at in 0..@pets.size { is_respelled(@pets[at].diary, before[at].diary, from, to) }
   }
+
+  // Each note follows its word, and none is left under the old spelling.
+  claim every word: Text {
+    if result and has_word(before, word) {
+      @notes.get(spelling_after(word, from, to)) == (old @notes).get(word)
+    }
+  }
+
+  claim if result and from != to { not @notes.has(from) }
 
   // No two words become one, even if no one pet has both.
   claim every a: Text {
@@ -113,8 +152,11 @@ pub fn Family.rename(edit self, from: Text, to: Text) -> Bool {
   }
 
   @pets = @pets.map(pet => Pet { ..pet, diary: renamed(pet.diary, renaming) })
+  if @notes.swap_remove(from) is some(note) { @notes[to] = note }
   true
 }
+
+fn is_known(pets: [Pet], word: Text) -> Bool { pets.any(pet => has_heard(pet.diary, word)) }
 
 pub spec fn has_word(pets: [Pet], word: Text) -> Bool {
   any pet in pets {

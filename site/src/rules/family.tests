@@ -56,4 +56,55 @@ test "a family reads back as it was saved, and a broken one isn't read" {
   expect json.try_decode<Family>(`{"pets":[{"parent":0}],"visiting":0}`) is none
 }
 
+const milk_note = Note { things: [:milk], doing: :eating }
+const duck_note = Note { things: [:red_duck], doing: :whatever }
+
+fn with_notes() -> Family {
+  var family = with_baby()
+  family.set_note("nom", milk_note)
+  family.set_note("zib", duck_note)
+  family
+}
+
+test "a note can be changed and removed, and only a known word can have one" {
+  var family = with_notes()
+  family.set_note("nom", duck_note)
+  family.set_note("zib", none)
+  family.set_note("wug", milk_note)
+  expect family.notes.keys() == ["nom"] and family.notes.get("nom") == duck_note
+  expect family.pets == with_baby().pets
+}
+
+test "a note follows its word's renaming, and stays put if that's refused" {
+  var family = with_notes()
+  expect not family.rename("nom", "zib") and family.rename("nom", "nom")
+  expect family == with_notes()
+  expect family.rename("nom", "yum")
+  expect ["nom", "yum", "zib"].map(word => family.notes.get(word)) == [none, milk_note, duck_note]
+}
+
+test "a note lasts until the last pet forgets its word" {
+  var family = with_notes()
+  family.visit(0)
+  family.forget(0)
+  expect family.notes == with_notes().notes
+  family.visit(1)
+  family.forget(0)
+  expect family.notes.keys() == ["zib"]
+}
+
+test "notes read back as they were saved, whatever their words" {
+  var family = with_notes()
+  expect family.rename("nom", each("constructor", "7", "🍎"))
+  expect json.try_decode<Family>(json.encode(family)) == family
+}
+
+test "a save from before there were notes opens with none" {
+  lesson =
+    `{"teacher":"you","telling":"said","scene":{"deed":"feed","thing":"milk"},"words":["nom"]}`
+  var family = Family()
+  family.hear(said("nom", :feed, :milk))
+  expect json.try_decode<Family>(`{"pets":[{"diary":[` + lesson + `]}],"visiting":0}`) == family
+}
+
 expect [0, 7, 8].map(pet => pet_name(Size(pet))) == ["Pip", "Clover", "Pip 2"]
