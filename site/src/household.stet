@@ -2,6 +2,7 @@
 import storage
 import ./rules/diary { Entry, Occasion, without_repeats }
 import ./rules/family { Family, pet_name }
+import ./rules/note { Note }
 
 // Counts the changes that other tabs have made.
 pub var outside_changes = 0
@@ -20,6 +21,9 @@ pub live name = pet_name(@visiting)
 pub live parent_name = @store.value.pet().parent.map(pet_name) else "Its parent"
 pub live occasions = @store.value.pet().diary
 pub live entries = diary.dictionary(@occasions)
+pub live notes = @store.value.notes
+
+pub fn note_on(word: Text) -> Note? { @notes.get(word) }
 
 // The entries for those of the words that the pet knows.
 pub fn known(words: [Text]) -> List<Entry> {
@@ -53,6 +57,7 @@ pub fn hatch() { change(it => it.hatch()) }
 pub fn visit(pet: Size) { change(it => it.visit(pet)) }
 pub fn forget(occasion: Int) { change(it => it.forget(occasion)) }
 pub fn rename(from: Text, to: Text) -> Bool { change(it => it.rename(from, to)) }
+pub fn set_note(word: Text, note: Note?) { change(it => it.set_note(word, note)) }
 
 pub fn start_over() {
   @was_overtaken = false

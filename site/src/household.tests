@@ -3,6 +3,7 @@ import json
 import test_tabs { BrowserTab, css, open_tab, role }
 import ./playing { open_with, question, saved_family, teach, words }
 import ./rules/helpers { said }
+import ./rules/note { Note }
 
 with test_tabs
 
@@ -15,6 +16,7 @@ fn on_screen() -> Family {
   family.hear(said("wug", :point, :green_ball))
   family.hatch()
   family.visit(0)
+  family.set_note("dax", Note { things: [:milk, :red_boot], doing: :eating })
   family
 }
 
@@ -54,7 +56,7 @@ test "a yes to Forget that another tab has overtaken is owned up to" {
   expect words(second).has("dax") and first.texts(css("dialog [role=alert]")) == [apology]
 }
 
-type OtherTab = teaches | forgets | renames | hatches | visits | starts_over
+type OtherTab = teaches | forgets | renames | hatches | visits | starts_over | notes
 
 fn after(other: OtherTab) -> Family {
   var family = on_screen()
@@ -65,13 +67,23 @@ fn after(other: OtherTab) -> Family {
     :hatches => family.hatch()
     :visits => family.visit(1)
     :starts_over => family = Family()
+    :notes => family.set_note("dax", Note { things: [:fish], doing: :whatever })
   }
 
   family
 }
 
 // Start over is left out, since it wipes whatever is there.
-type Press = lesson | answer | forget | forget_word | rename | hatch | visit
+type Press =
+  | lesson
+  | answer
+  | forget
+  | forget_word
+  | rename
+  | hatch
+  | visit
+  | save_note
+  | remove_note
 
 // Gets as far as the button that saves, and returns it.
 fn get_ready(press: Press, tab: BrowserTab) -> Text {
@@ -97,6 +109,11 @@ fn get_ready(press: Press, tab: BrowserTab) -> Text {
       tab.click(role(:button, "nom"))
       tab.type("New spelling", "yum")
       "Rename"
+    }
+    :save_note | :remove_note => {
+      tab.click(role(:button, "dax"))
+      tab.click("only playing")
+      if press == :save_note { "Save note" } else { "Remove note" }
     }
     :hatch | :visit => {
       tab.click("Family")

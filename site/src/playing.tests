@@ -2,6 +2,9 @@
 import json
 import test_tabs { BrowserTab, css, open_tab, role, wait }
 import ./rules/family { Family }
+import ./rules/helpers { foods, said }
+import ./rules/house { Thing }
+import ./rules/note { Note }
 
 pub fn open_with(family: Family) -> BrowserTab {
   tab = open_tab("/")
@@ -24,6 +27,27 @@ pub fn teach_dinner(tab: BrowserTab) {
   teach(tab, "nom", "Feed", "blue bowl of kibble")
   teach(tab, "nom", "Feed", "blue bowl of fish")
 }
+
+// Dinner, with a note that it meant eating food.
+pub fn noted_dinner() -> Family {
+  var family = Family()
+  family.hear(said("nom", :feed, :kibble))
+  family.hear(said("nom", :feed, :fish))
+  family.set_note("nom", Note { things: foods, doing: :eating })
+  family
+}
+
+// Opens the word's page, and leaves it open.
+pub fn write_note(tab: BrowserTab, word: Str, things: [Thing], doing: Str) {
+  tab.click(role(:button, word))
+  tab.click("None")
+  for thing in things { tab.click(role(:checkbox, thing.label)) }
+  tab.click(doing)
+  tab.click("Save note")
+}
+
+pub fn card_scores(tab: BrowserTab) -> List<Text> { tab.texts(css(".entry .score")) }
+pub fn page_score(tab: BrowserTab) -> Text { tab.texts(css("dialog .score")).join("") }
 
 pub fn fetch(tab: BrowserTab, phrase: Str) {
   tab.type("Your words", phrase)

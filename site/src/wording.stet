@@ -2,6 +2,7 @@
 import ./rules/diary { Entry, Occasion }
 import ./rules/house { Scene, Shape }
 import ./rules/meaning { Cue, Meaning }
+import ./rules/note { Note, full_score }
 
 pub fn quoted(words: [Text]) -> Text { "“{words.join(" ")}”" }
 
@@ -55,6 +56,11 @@ fn noun_text(adjectives: [Text], shape: Shape?, is_food: Bool) -> Text {
 
 pub fn certainty_text(entry: Entry) -> Text {
   if entry.is_sure() { "Sure" } else { "1 of {entry.tied.size} ideas" }
+}
+
+pub fn score_text(note: Note, guess: Meaning) -> Text {
+  if note.is_understood(guess) { return "Understood" }
+  "Agrees on {note.score(guess)} of {full_score}"
 }
 
 pub fn occasion_text(occasion: Occasion, parent_name: Str) -> Text {

@@ -9,8 +9,8 @@
   background: var(--sheet);
 }
 
-.entry header { display: flex; flex-wrap: wrap; align-items: baseline; justify-content: space-between; gap: 0 0.5rem }
-.entry h3 { margin: 0; font: italic 700 1.5rem var(--font-words); overflow-wrap: anywhere }
+.entry header { display: flex; flex-wrap: wrap; align-items: baseline; gap: 0 0.5rem }
+.entry h3 { margin: 0 auto 0 0; font: italic 700 1.5rem var(--font-words); overflow-wrap: anywhere }
 .entry:hover { border-color: var(--primary) }
 .entry h3 button { font: inherit; white-space: normal }
 

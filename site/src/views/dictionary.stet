@@ -3,6 +3,7 @@ import ../art/things { Picture }
 import ../household
 import ../rules/diary { Entry }
 import ../wording { certainty_text, meaning_text }
+import ./score { Score }
 import ./tips { Tips }
 import ./word_page { WordPage }
 
@@ -64,6 +65,7 @@ view Card(entry: Entry, on.open) {
           {entry.word}
         </button>
       </h3>
+      <Score word={entry.word} guess={entry.guess()}/>
       <span class="badge" class.success={entry.is_sure()}>{certainty_text(entry)}</span>
     </header>
     <p class="guess">{meaning_text(entry.guess())}</p>

@@ -11,7 +11,9 @@ import ../rules/meaning { Meaning }
 import ../rules/phrase { read_phrase }
 import ../wording { meaning_text, occasion_text, quoted }
 import ./dictionary { Pictures }
+import ./note_form { NoteForm }
 import ./overtaken_note { OvertakenNote }
+import ./score { Score }
 
 pub view WordPage(entry: Entry, on.close, on.rename: Text) {
   <dialog.Dialog class="word-page" aria-label="The word {entry.word}" on.close={on.close()}>
@@ -28,6 +30,11 @@ pub view WordPage(entry: Entry, on.close, on.rename: Text) {
         <b>{meaning_text(entry.guess())}</b> "."
       </p>
       <Pictures entry={entry}/>
+    </section>
+    <section class="meant">
+      <h3>"What I meant"</h3>
+      <NoteForm word={entry.word}/>
+      <div role="status"><Score word={entry.word} guess={entry.guess()}/></div>
     </section>
     <section>
       <h3>"Because"</h3>
