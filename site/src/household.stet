@@ -7,12 +7,15 @@ import ./rules/note { Note }
 // Counts the changes that other tabs have made.
 pub var outside_changes = 0
 
+// Counts those of them that did more than change the notes, which no pet would notice.
+pub var outside_pet_changes = 0
+
 // Earlier versions saved here. That family stands in until its next change is saved in `store`.
 live old_store = storage.slot("family", Family())
 
 // Of the browser's areas, only `:unsent` outlasts a crash.
 live store =
-  storage.slot("family", @old_store.value, area: :unsent, on.outside_change: @outside_changes += 1)
+  storage.slot("family", @old_store.value, area: :unsent, on.outside_change: hear_outside_change())
 
 pub live is_unreadable = @store.is_unreadable or (@store.found is none and @old_store.is_unreadable)
 pub live pets = @store.value.pets
@@ -22,6 +25,15 @@ pub live parent_name = @store.value.pet().parent.map(pet_name) else "Its parent"
 pub live occasions = @store.value.pet().diary
 pub live entries = diary.dictionary(@occasions)
 pub live notes = @store.value.notes
+
+// The pets and the one that's out, as they were after the latest change from any tab.
+var last_seen = (@pets, @visiting)
+
+fn hear_outside_change() {
+  @outside_changes += 1
+  if (@pets, @visiting) != @last_seen { @outside_pet_changes += 1 }
+  @last_seen = (@pets, @visiting)
+}
 
 pub fn note_on(word: Text) -> Note? { @notes.get(word) }
 
@@ -43,13 +55,16 @@ pub fn note_overtaken() { @was_overtaken = true }
 fn change<R: Owned>(make_change: pure fn(edit Family) -> R) -> R {
   shown = copy @store.value
   @was_overtaken = false
-  @store.change(it => {
+  outcome = @store.change(it => {
     if it != shown { fail Overtaken {} }
     make_change(edit it)
   }) catch overtaken {
     note_overtaken()
     fail overtaken
   }
+
+  @last_seen = (@pets, @visiting)
+  outcome
 }
 
 pub fn hear(occasion: Occasion) { change(it => it.hear(occasion)) }
@@ -63,4 +78,5 @@ pub fn start_over() {
   @was_overtaken = false
   @old_store.set(Family())
   @store.set(Family())
+  @last_seen = (@pets, @visiting)
 }

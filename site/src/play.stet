@@ -53,7 +53,7 @@ fn start_afresh(caption: Text) {
 
 // Another tab may have changed anything, even which pet is out.
 task greet {
-  restart on household.outside_changes
+  restart on household.outside_pet_changes
 
   say_hello()
 }
@@ -118,10 +118,8 @@ pub fn answer(is_yes: Bool) {
 }
 
 fn take_answer(scene: Scene, words: List<Text>, is_yes: Bool, follow_up: Prompt? = none) {
-  progress = tell(if is_yes { :yes } else { :no }, scene, words) catch Overtaken(_) {
-    return say_hello()
-  }
-
+  // If just a note has overtaken the answer, the question stands. Otherwise `greet` drops it.
+  progress = tell(if is_yes { :yes } else { :no }, scene, words) catch Overtaken(_) { return }
   if follow_up is some(next) { return perform(progress, [], next) }
 
   is_settled = household.known(words).all(entry => entry.is_sure())

@@ -1,0 +1,77 @@
+// A pet can't read notes, so it carries on as if they weren't being written.
+import json
+import test_tabs { BrowserTab, css, open_tab, role, wait }
+import ./playing {
+  fetch, held, noted_dinner, open_with, pet_says, question, saved_family, teach, write_note,
+}
+import ./rules/helpers { said }
+
+with test_tabs
+
+type Occupation = asking | fetching | word_by_word | wishing | left_alone
+
+// Left to itself, the pet would ask about "wug", which is its newest doubt.
+fn occupy(occupation: Occupation, tab: BrowserTab) {
+  teach(tab, "wug", "Point", "red ball")
+  match occupation {
+    :asking => teach(tab, "nom", "Feed", "blue bowl of fish")
+    :fetching => fetch(tab, "wug")
+    :word_by_word => {
+      fetch(tab, "nom wug")
+      wait(5s)
+      tab.click("No")
+    }
+    :wishing => tab.click("What do you want?")
+    :left_alone => {
+      wait(5s)
+      tab.click("Later")
+    }
+  }
+}
+
+fn doings(tab: BrowserTab) -> (List<Text>, Text, Text?) {
+  (tab.texts(css(".conversation")), pet_says(tab), held(tab))
+}
+
+test "saving, changing or removing a note doesn't interrupt the pet, from either tab" {
+  (occupation, is_in_other_tab) = (each(Occupation.all), each(false, true))
+  tab = open_with(noted_dinner())
+  writer = if is_in_other_tab { open_tab("/") } else { tab }
+  occupy(occupation, tab)
+  wait(5s)
+  before = (doings(tab), copy saved_family(tab).pets)
+
+  write_note(writer, "wug", [:red_ball], "whatever we do")
+  writer.click("Close")
+  write_note(writer, "nom", [:milk], "only playing")
+  writer.click("Remove note")
+  wait(5s)
+  expect saved_family(tab).notes.keys() == ["wug"]
+  expect (doings(tab), saved_family(tab).pets) == before
+}
+
+test "an answer that a note has overtaken can be given again" {
+  tab = open_with(noted_dinner())
+  occupy(:fetching, tab)
+  asked = question(tab)
+  var family = saved_family(tab)
+  family.set_note("nom", none)
+  tab.store(:unsent, "family", json.encode(family), is_heard: false)
+  tab.click("Yes")
+  expect saved_family(tab) == family and tab.has_text(role(:alert), "didn't count")
+  expect question(tab) == asked
+
+  tab.click("Yes")
+  expect saved_family(tab).pet().diary.size == 4
+}
+
+test "another tab's lesson still interrupts, even if it just undoes this tab's change" {
+  tab = open_with(noted_dinner())
+  occupy(:fetching, tab)
+  expect question(tab).ends_with("“wug”?")
+  var family = noted_dinner()
+  if each(true, false) { family.hear(said("zib", :point, :milk)) }
+  family.set_note("nom", none)
+  tab.store(:unsent, "family", json.encode(family))
+  expect playing.caption(tab).starts_with("Pip is pleased to see you")
+}
