@@ -84,6 +84,7 @@ type Press =
   | visit
   | save_note
   | remove_note
+  | settle
 
 // Gets as far as the button that saves, and returns it.
 fn get_ready(press: Press, tab: BrowserTab) -> Text {
@@ -114,6 +115,10 @@ fn get_ready(press: Press, tab: BrowserTab) -> Text {
       tab.click(role(:button, "dax"))
       tab.click("only playing")
       if press == :save_note { "Save note" } else { "Remove note" }
+    }
+    :settle => {
+      tab.click(role(:button, "dax"))
+      "Settle for that"
     }
     :hatch | :visit => {
       tab.click("Family")

@@ -1,7 +1,7 @@
 // What the person meant by a word, and how near a pet's guess comes to it. Nothing that a pet
 // learns or does may depend on this.
 import json { Json }
-import ./house { Deed, Scene, Thing }
+import ./house { Deed, Scene, Thing, scenes }
 import ./meaning { Meaning, meanings }
 
 pub table Doing | label: Str {
@@ -65,6 +65,15 @@ pub fn Note.mistake_about(self, thing: Thing, guess: Meaning) -> Mistake? {
   if @agrees_on(thing, guess) { return none }
   if not @things.has(thing) { return :too_many }
   if Deed.all.any(deed => guess.fits(Scene { deed, thing })) { :wrong_doing } else { :missed }
+}
+
+// For each thing with this mistake, a scene in which the guess and the note differ.
+pub fn Note.examples_of(self, mistake: Mistake, guess: Meaning) -> List<Scene> {
+  Thing.all
+    .filter(thing => @mistake_about(thing, guess) == mistake)
+    .filter_map(
+      thing => scenes.first_where(it => it.thing == thing and guess.fits(it) != @covers(it))
+    )
 }
 
 // The meaning that scores highest. A tie goes to the one that a pet would jump to first.

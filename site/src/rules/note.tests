@@ -43,3 +43,11 @@ test "a note with nothing in it can't be read" {
     == Note { things: [:milk], doing: :eating }
   expect json.try_decode<Note>(`{"things":[],"doing":"eating"}`) is none
 }
+
+test "each thing that isn't agreed on is pictured once, where it's wrong" (note: Note, at: u8) {
+  guess = meanings[Int(at) % meanings.size]
+  pictured = Mistake.all.flat_map(mistake => note.examples_of(mistake, guess))
+  expect pictured.all(scene => guess.fits(scene) != note.covers(scene))
+  expect pictured.size == 24 - note.score(guess)
+  expect Set.of(pictured.map(scene => scene.thing)).size == pictured.size
+}

@@ -1,13 +1,16 @@
-// Where the person ticks what they meant by a word.
+// Where the person ticks what they meant by a word, and sees how near the pet has come.
 import ../art/things { Picture }
 import ../household { Overtaken }
 import ../rules/house { Scene, Thing }
+import ../rules/meaning { Meaning }
 import ../rules/note { Doing, Note }
+import ./score { Score }
+import ./verdict { Verdict }
 
 // Unlike a note, this may have nothing in it.
 data Ticks { things: List<Thing> = [], doing: Doing = :whatever }
 
-pub view NoteForm(word: Text) {
+pub view NoteForm(word: Text, guess: Meaning) {
   // The form follows the saved note, except while it has been changed and not saved.
   var draft: Ticks? = none
   var is_refused = false
@@ -81,4 +84,6 @@ pub view NoteForm(word: Text) {
       }
     </div>
   </form>
+  <div role="status"><Score word={word} guess={guess}/></div>
+  if @note is some(note) { <Verdict note={note} guess={guess} on.settle={keep(value)}/> }
 }

@@ -13,7 +13,6 @@ import ../wording { meaning_text, occasion_text, quoted }
 import ./dictionary { Pictures }
 import ./note_form { NoteForm }
 import ./overtaken_note { OvertakenNote }
-import ./score { Score }
 
 pub view WordPage(entry: Entry, on.close, on.rename: Text) {
   <dialog.Dialog class="word-page" aria-label="The word {entry.word}" on.close={on.close()}>
@@ -31,10 +30,9 @@ pub view WordPage(entry: Entry, on.close, on.rename: Text) {
       </p>
       <Pictures entry={entry}/>
     </section>
-    <section class="meant">
+    <section>
       <h3>"What I meant"</h3>
-      <NoteForm word={entry.word}/>
-      <div role="status"><Score word={entry.word} guess={entry.guess()}/></div>
+      <NoteForm word={entry.word} guess={entry.guess()}/>
     </section>
     <section>
       <h3>"Because"</h3>

@@ -1,0 +1,32 @@
+// Where a pet's guess and the person's note part company, and what can be done about it.
+import ../art/things { Picture }
+import ../rules/meaning { Meaning }
+import ../rules/note { Mistake, Note, full_score, note_for }
+import ../wording { meaning_text }
+
+pub view Verdict(note: Note, guess: Meaning, on.settle: Note) {
+  live nearest = note.nearest()
+
+  <div class="verdict" tabindex="-1">
+    for mistake in Mistake.all {
+      examples = note.examples_of(mistake, guess)
+      if not examples.is_empty() {
+        <div class="mistake mistake-{mistake.name}">
+          <h4>{mistake.label}</h4>
+          for scene in examples key scene.thing { <Picture scene={scene}/> }
+        </div>
+      }
+    }
+    if note.is_too_subtle() {
+      <p class="too-subtle">
+        "No pet can think of this. The nearest is "
+        <b>{meaning_text(@nearest)}</b>
+        ", at {note.score(@nearest)} of {full_score}."
+      </p>
+      // Saving can slide this under the pointer, so the second half of a double click is ignored.
+      <button on.click={if event.click_count < 2 { on.settle(note_for(@nearest)) }}>
+        "Settle for that"
+      </button>
+    }
+  </div>
+}
