@@ -7,7 +7,8 @@ fieldset { min-width: 0; margin: 0; padding: 0; border: 0 }
 .things label { position: relative; display: flex; aspect-ratio: 1; margin: 0; border: 3px solid transparent; border-radius: 26%; cursor: pointer }
 .things label:has(:checked) { border-color: var(--primary) }
 .things label:has(:focus-visible) { outline: 2px solid var(--foreground) }
-.things input { position: absolute; top: -2px; left: -2px; margin: 0; color-scheme: light }
+.things input { position: absolute; top: -2px; left: -2px; margin: 0 }
+.things input:not(:checked) { background: white }
 
 .doings { display: flex; flex-flow: row wrap; gap: 0.35rem 1rem }
 .doings label { margin: 0; padding-block: 0.25rem }
