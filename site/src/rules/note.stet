@@ -1,6 +1,7 @@
 // What the person meant by a word, and how near a pet's guess comes to it. Nothing that a pet
 // learns or does may depend on this.
 import json { Json }
+import ./diary { Occasion, look_up }
 import ./house { Deed, Scene, Thing, scenes }
 import ./meaning { Meaning, meanings }
 
@@ -103,4 +104,12 @@ pub fn note_for(meaning: Meaning) -> Note {
       :whatever
     },
   }
+}
+
+// How many of the noted words a pet knows, and how many of those it has understood.
+pub data Grasp { noted: Int, understood: Int }
+
+pub fn grasp(diary: [Occasion], notes: Map<Text, Note>) -> Grasp {
+  verdicts = notes.map((word, note) => look_up(diary, word).map(it => note.is_understood(it.guess())))
+  Grasp { noted: verdicts.count(it => it is not none), understood: verdicts.count(it => it == true) }
 }

@@ -5,6 +5,7 @@ import ../household
 import ../play
 import ../rules/diary
 import ../rules/family { Pet, pet_name }
+import ../rules/note
 import ./family_words { FamilyWords }
 
 pub view FamilyAlbum() {
@@ -22,6 +23,7 @@ pub view FamilyAlbum() {
 
 view PetButton(number: Size, pet: Pet) {
   live word_count = diary.vocabulary(pet.diary).size
+  live grasp = note.grasp(pet.diary, household.notes)
 
   <button
     class="plain pet-button"
@@ -35,6 +37,9 @@ view PetButton(number: Size, pet: Pet) {
       if pet.parent is some(parent) { "{pet_name(parent)}'s baby" } else { "The first" }
     </small>
     <small>{@word_count.with_noun("word", "words")}</small>
+    if @grasp.noted > 0 {
+      <small>"Understands {@grasp.understood} of {@grasp.noted}"</small>
+    }
   </button>
 }
 

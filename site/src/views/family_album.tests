@@ -1,9 +1,11 @@
 import test_tabs { css, open_tab, role, wait }
 import ../playing {
-  caption, fetch, guesses, hatch, open_with, pet_says, question, teach, teach_dinner, words,
+  caption, fetch, guesses, hatch, noted_dinner, open_with, pet_says, question, teach, teach_dinner,
+  words,
 }
 import ../rules/family { Family }
-import ../rules/helpers { said }
+import ../rules/helpers { said, things_shaped }
+import ../rules/note { Note }
 
 with test_tabs
 
@@ -156,4 +158,30 @@ test "starting over needs a yes" {
   tab.click("Start over")
   tab.click("Say goodbye")
   expect tab.texts(css(".pet-button")) == ["Pip The first 0 words"]
+}
+
+test "each reading has its score, and each pet counts the noted words that it knows" {
+  var family = Family()
+  family.hear(said("zib", :point, :milk))
+  family.hatch()
+  family.hear(said("dax", :point, :red_ball))
+  family.hatch()
+  family.hear(said("nom", :feed, :kibble))
+  family.visit(1)
+  family.hear(said("dax", :point, :green_ball))
+  family.set_note("dax", Note { things: things_shaped(:ball), doing: :whatever })
+  family.set_note("nom", noted_dinner().notes.get("nom"))
+
+  tab = open_with(family)
+  tab.click("Family")
+  expect tab.texts(css(".pet-button")) == [
+    "Pip The first 1 word",
+    "Moss Pip's baby 2 words Understands 1 of 1",
+    "Fig Moss's baby 3 words Understands 0 of 2",
+  ]
+  expect tab.texts(css(".shared-word")) == [
+    "zib Pip, Moss, Fig: anything in a green cup",
+    "dax Moss: any ball Understood Fig: any red ball Agrees on 21 of 24",
+    "nom Fig: anything in a blue bowl Agrees on 14 of 24",
+  ]
 }

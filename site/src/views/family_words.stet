@@ -4,6 +4,7 @@ import ../household
 import ../rules/dialects { Reading }
 import ../rules/family { pet_name }
 import ../wording { meaning_text }
+import ./score { Score }
 
 pub view FamilyWords() {
   live shared_words = dialects.compare(household.pets)
@@ -14,14 +15,14 @@ pub view FamilyWords() {
       for shared in @shared_words key shared.word {
         <div class="shared-word">
           <dt>{shared.word}</dt>
-          for reading in shared.readings key reading.meaning { <Believers reading={reading}/> }
+          for reading in shared.readings key reading.meaning { <Believers word={shared.word} reading={reading}/> }
         </div>
       }
     </dl>
   </section>
 }
 
-view Believers(reading: Reading) {
+view Believers(word: Text, reading: Reading) {
   <dd>
     <span class="faces">
       for pet in reading.pets { <Portrait number={pet}/> }
@@ -30,5 +31,6 @@ view Believers(reading: Reading) {
       <span class="muted">"{reading.pets.map(pet_name).join(", ")}: "</span>
       {meaning_text(reading.meaning)}
     </span>
+    <Score word={word} guess={reading.meaning}/>
   </dd>
 }
