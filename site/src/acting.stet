@@ -113,7 +113,7 @@ pub fn lead_in(prompt: Prompt) -> List<Beat> {
   match prompt {
     :nothing | :wishing(_) => [flight(Pose {})]
     :question(_, asked) => bring(asked.scene.thing)
-    :fetched(scene, _) => bring(scene.thing)
+    :fetched(scene, _) | :putting_right(scene, _, _) => bring(scene.thing)
     :which_word(scene, _, _) => [Beat { pose: showing(scene, [], :asking), lasts: 800ms }]
   }
 }
@@ -135,7 +135,7 @@ pub fn waiting_pose(prompt: Prompt) -> Pose {
     :nothing => Pose {}
     :question(word, asked) => showing(asked.scene, [word], :asking)
     :fetched(scene, words) => showing(scene, words, :exclaiming)
-    :which_word(scene, word, _) => showing(scene, [word], :asking)
+    :which_word(scene, word, _) | :putting_right(scene, word, _) => showing(scene, [word], :asking)
     :wishing(wish) => Pose { antic: :look, says: wish.phrase() }
   }
 }

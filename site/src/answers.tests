@@ -10,7 +10,7 @@ import ./wording { doing_text, scene_text }
 with test_tabs
 
 // Reads the example from the question, and expects the picture and the pet to show the same one.
-fn example_shown(tab: BrowserTab, phrase: Str) -> Scene {
+pub fn example_shown(tab: BrowserTab, phrase: Str) -> Scene {
   asked = question(tab)
   scene = scenes.first_where(scene => asked.ends_with("{doing_text(scene)}. Is this “{phrase}”?"))
     else panic("that isn't a question about {phrase}: {asked}")
@@ -24,7 +24,7 @@ fn example_shown(tab: BrowserTab, phrase: Str) -> Scene {
 }
 
 // Expects the answer to add one occasion to the diary, and to change nothing else.
-fn answer(tab: BrowserTab, is_yes: Bool, scene: Scene, words: List<Text>) {
+pub fn answer(tab: BrowserTab, is_yes: Bool, scene: Scene, words: List<Text>) {
   var expected = saved_family(tab)
   expected.hear(Occasion { teacher: :you, telling: if is_yes { :yes } else { :no }, scene, words })
   tab.click(if is_yes { "Yes" } else { "No" })

@@ -44,6 +44,10 @@ fn could_prevail(clue: Clue, entry: Entry) -> Bool {
   meanings.any(meaning => agrees(meaning, clue) and has_grounds(meaning, entry.clues))
 }
 
+pub fn understanding(name: Str, entry: Entry) -> Text {
+  "Understood! {name} takes {quoted([entry.word])} to mean {meaning_text(entry.guess())}, just as you do."
+}
+
 pub fn setting_off(name: Str, unknown: [Text]) -> Text {
   if unknown.is_empty() { return "{name} is off like a shot." }
   "{name} has never heard {quoted(unknown)}, but has a go with the rest."

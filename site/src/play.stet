@@ -3,14 +3,19 @@ import ./acting { Beat, Pose }
 import ./household { Overtaken }
 import ./narration
 import ./prompt { Prompt, next_question, word_by_word }
-import ./rules/diary { Occasion, Telling, has_heard }
+import ./rules/correcting { helpful_example }
+import ./rules/diary { Occasion, Telling, has_heard, look_up }
 import ./rules/errands
 import ./rules/house { Scene, Thing }
-import ./wording { quoted }
+import ./rules/note { Note }
+import ./wording { quoted, score_text }
 
 pub var pose = Pose {}
 pub var caption: Text = ""
 pub var prompt = Prompt.nothing
+
+// The prompt that's showing, or that will be once the pet has stopped moving.
+var intent = Prompt.nothing
 
 // Every page test checks these each time that the page settles. The pet that's out has heard each
 // word that it's saying or is about to, and a question or a wish never outlives what it rests on.
@@ -24,6 +29,11 @@ tested claim if @prompt is :question(word, asked) {
 
 tested claim if @prompt is :wishing(wish) { wish.words.all(entry => household.entries.has(entry)) }
 
+tested claim if @intent is :putting_right(_, word, note) {
+  household.note_on(word) == note
+    and household.entries.any(entry => entry.word == word and not note.is_understood(entry.guess()))
+}
+
 // Plays the beats, and then waits on `next`. Whatever the person does meanwhile cuts this short.
 // There's no prompt until the end, so that a double click can't answer a question that's unseen.
 action perform(caption: Text, beats: List<Beat>, next: Prompt) {
@@ -31,6 +41,7 @@ action perform(caption: Text, beats: List<Beat>, next: Prompt) {
 
   @caption = caption
   @prompt = :nothing
+  @intent = next
   for beat in beats + acting.lead_in(next) {
     @pose = beat.pose
     if beat.caption is some(line) { @caption = line }
@@ -90,10 +101,11 @@ fn luck() -> u32 { u32(Random.below(1 << 32)) }
 
 // On a phone the house is off the top of the screen, and a dialog that's closing would pull the
 // page back to the dictionary.
-action show_house() {
+action show_house(moves_focus: Bool = false) {
   restart if running
 
   await next_draw()
+  if moves_focus { Window.focus("conversation") }
   Window.scroll_into_view("house")
 }
 
@@ -101,6 +113,30 @@ pub fn invite_question(word: Text) {
   next = next_question(household.entries, [word])
   perform("{household.name} looks for a good example.", [], next)
   show_house()
+}
+
+pub fn put_right(word: Text, note: Note) {
+  go_through_note(word, note, "{household.name} looks for an example that will help.")
+  show_house(moves_focus: true)
+}
+
+// Brings the next example, or celebrates if there's no need for one.
+fn go_through_note(word: Text, note: Note, news: Text) {
+  entry = look_up(household.occasions, word) else panic("the pet that's out knows this word")
+  if note.is_understood(entry.guess()) {
+    praise = narration.understanding(household.name, entry)
+    return perform(praise, acting.cheer([word]), next_question(household.entries, [word]))
+  }
+
+  scene = helpful_example(entry, note) else panic("a note that's too subtle isn't gone through")
+  perform("{news} {score_text(note, entry.guess())}.", [], :putting_right(scene, word, note))
+}
+
+// This is all that a change of note can interrupt, whichever tab it comes from.
+task leave_outdated_note {
+  run while @intent is :putting_right(_, word, note) and household.note_on(word) != note
+
+  start_afresh("That note has changed or gone, so we've stopped going through it.")
 }
 
 pub fn answer(is_yes: Bool) {
@@ -114,6 +150,10 @@ pub fn answer(is_yes: Bool) {
     }
     :which_word(scene, word, later) =>
       take_answer(scene, [word], is_yes, word_by_word(scene, later))
+    :putting_right(scene, word, note) => {
+      progress = tell(if is_yes { :yes } else { :no }, scene, [word]) catch Overtaken(_) { return }
+      go_through_note(word, note, progress)
+    }
   }
 }
 

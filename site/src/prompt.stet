@@ -3,6 +3,7 @@ import ./rules/diary { Entry }
 import ./rules/errands { Wish }
 import ./rules/guess { Question }
 import ./rules/house { Scene }
+import ./rules/note { Note }
 import ./rules/renaming { filter_translation, is_translation }
 
 pub type Prompt =
@@ -12,12 +13,14 @@ pub type Prompt =
   // A "no" to a whole phrase doesn't say which word was wrong, so the pet tries them in turn.
   | which_word(scene: Scene, word: Text, later: List<Text>)
   | wishing(Wish)
+  // This example comes from the person's note, and not from any doubt of the pet's.
+  | putting_right(scene: Scene, word: Text, note: Note)
 
 // The words that the pet will say, now or in the questions that follow.
 pub fn Prompt.words(self) -> List<Text> {
   match self {
     :nothing => []
-    :question(word, _) => [word]
+    :question(word, _) | :putting_right(_, word, _) => [word]
     :fetched(_, words) => words
     :which_word(_, word, later) => [word].list() + later
     :wishing(wish) => wish.phrase()

@@ -6,9 +6,10 @@ import ../play
 import ../rules/errands { Wish }
 import ../rules/house { Scene, Thing }
 import ../wording { doing_text, meaning_text, quoted }
+import ./score { Score }
 
 pub view Conversation(picked: Thing) {
-  <div class="conversation" role="status" tabindex="-1">
+  <div class="conversation" id="conversation" role="status" tabindex="-1">
     match play.prompt {
       :nothing => {
         <Portrait number={household.visiting}/>
@@ -22,6 +23,10 @@ pub view Conversation(picked: Thing) {
       </IsThis>
       :which_word(scene, word, _) => <IsThis word={word} scene={scene}>
         "It's trying your words one at a time."
+      </IsThis>
+      :putting_right(scene, word, _) => <IsThis word={word} scene={scene}>
+        "We're going through your note. "
+        for entry in household.known([word]) key entry.word { <Score word={word} guess={entry.guess()}/> }
       </IsThis>
       :fetched(scene, words) => <Fetched scene={scene} words={words}/>
       :wishing(wish) => <Wishing wish={wish} picked={picked}/>

@@ -10,7 +10,7 @@ import ./verdict { Verdict }
 // Unlike a note, this may have nothing in it.
 data Ticks { things: List<Thing> = [], doing: Doing = :whatever }
 
-pub view NoteForm(word: Text, guess: Meaning) {
+pub view NoteForm(word: Text, guess: Meaning, on.put_right: Note) {
   // The form follows the saved note, except while it has been changed and not saved.
   var draft: Ticks? = none
   var is_refused = false
@@ -85,5 +85,5 @@ pub view NoteForm(word: Text, guess: Meaning) {
     </div>
   </form>
   <div role="status"><Score word={word} guess={guess}/></div>
-  if @note is some(note) { <Verdict note={note} guess={guess} on.settle={keep(value)}/> }
+  if @note is some(note) { <Verdict note={note} guess={guess} on.settle={keep(value)} on.put_right={on.put_right(note)}/> }
 }

@@ -1,10 +1,11 @@
 // Where a pet's guess and the person's note part company, and what can be done about it.
 import ../art/things { Picture }
+import ../household
 import ../rules/meaning { Meaning }
 import ../rules/note { Mistake, Note, full_score, note_for }
 import ../wording { meaning_text }
 
-pub view Verdict(note: Note, guess: Meaning, on.settle: Note) {
+pub view Verdict(note: Note, guess: Meaning, on.settle: Note, on.put_right) {
   live nearest = note.nearest()
 
   <div class="verdict" tabindex="-1">
@@ -17,15 +18,19 @@ pub view Verdict(note: Note, guess: Meaning, on.settle: Note) {
         </div>
       }
     }
+    // Saving can slide a button under the pointer, so the second half of a double click is ignored.
     if note.is_too_subtle() {
       <p class="too-subtle">
         "No pet can think of this. The nearest is "
         <b>{meaning_text(@nearest)}</b>
         ", at {note.score(@nearest)} of {full_score}."
       </p>
-      // Saving can slide this under the pointer, so the second half of a double click is ignored.
       <button on.click={if event.click_count < 2 { on.settle(note_for(@nearest)) }}>
         "Settle for that"
+      </button>
+    } else if not note.is_understood(guess) {
+      <button class="primary" on.click={if event.click_count < 2 { on.put_right() }}>
+        "Put {household.name} right"
       </button>
     }
   </div>

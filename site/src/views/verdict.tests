@@ -38,6 +38,7 @@ test "a note that's too subtle names the nearest meaning, which can be settled f
   expect page_score(tab) == "Agrees on 6 of 24"
   expect tab.texts(css(".too-subtle"))
     == ["No pet can think of this. The nearest is any duck, at 21 of 24."]
+  expect not tab.is_visible(role(:button, "Put Pip right"))
 
   // Settling replaces any ticks that haven't been saved, too.
   tab.click(role(:checkbox, "red ball"))
@@ -45,7 +46,7 @@ test "a note that's too subtle names the nearest meaning, which can be settled f
   expect saved_family(tab).notes.get("wug")
     == Note { things: [:red_duck, :blue_duck, :yellow_duck], doing: :whatever }
   expect page_score(tab) == "Agrees on 3 of 24" and tab.count(css(".things :checked")) == 3
-  expect not tab.is_visible(css(".too-subtle"))
+  expect not tab.is_visible(css(".too-subtle")) and tab.is_visible(role(:button, "Put Pip right"))
 }
 
 test "the right thing with a doing that no pet can think of is too subtle" {
