@@ -1,6 +1,9 @@
 import json
 import test_tabs { css, open_blank_tab, open_tab, role, wait }
-import ./playing { caption, guesses, held, saved_family, teach, teach_dinner, words }
+import ./playing {
+  caption, card_scores, guesses, held, noted_dinner, open_with, saved_family, teach, teach_dinner,
+  words, write_note,
+}
 import ./rules/family { Family }
 import ./rules/helpers { said }
 
@@ -85,7 +88,7 @@ test "two tabs teach the same pet, and neither loses a lesson" {
 test "the tips stay through the first lessons, and go once there are four words" {
   tab = open_tab("/")
   teach_dinner(tab)
-  expect tab.is_visible("Try a word for dinner")
+  expect tab.is_visible("Try a word for dinner") and tab.has_text(css(".tips"), "save a note")
   teach(tab, "a b c", "Point", "red ball")
   expect not tab.is_visible("Try a word for dinner")
 }
@@ -150,6 +153,32 @@ test "a lesson that can't be saved is owned up to, and is saved with the next th
   teach(tab, "zib", "Point", "red duck")
   tab.reload()
   expect words(tab) == ["zib", "wug", "nom"]
+}
+
+test "a note that can't be saved is saved with the next lesson that can" {
+  tab = open_with(noted_dinner())
+  tab.set_storage_full(true)
+  write_note(tab, "nom", [:kibble], "only playing")
+  expect tab.has_text(css("body"), "couldn't be saved")
+  tab.click("Close")
+  tab.set_storage_full(false)
+  teach(tab, "zib", "Point", "red duck")
+  tab.reload()
+  expect card_scores(tab) == ["Agrees on 20 of 24"]
+}
+
+test "a tab that can't save, and that another has passed, saves again after a reload" {
+  (stuck, other) = (open_with(noted_dinner()), open_tab("/"))
+  stuck.set_storage_full(true)
+  teach(stuck, "wug", "Point", "red ball")
+  stuck.set_storage_full(false)
+  teach(other, "zib", "Point", "red duck")
+  teach(stuck, "dax", "Point", "red boot")
+  expect stuck.has_text(css("body"), "couldn't be saved") and words(other) == ["zib", "nom"]
+
+  stuck.reload()
+  teach(stuck, "wug", "Point", "red ball")
+  expect words(other) == ["wug", "zib", "nom"]
 }
 
 // A browser writes `:local` to disk up to a minute late, so a crash puts it back as it was.
