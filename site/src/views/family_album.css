@@ -24,7 +24,7 @@ p, li { margin: 0 }
 }
 
 .pet-button:hover, .pet-button[aria-pressed="true"] { border-color: var(--primary) }
-.pet-button small { color: var(--muted-foreground) }
+.pet-button small { color: var(--muted-foreground); text-align: center; text-wrap: balance }
 
 .nest {
   display: flex;
