@@ -2,11 +2,20 @@
 // person's note. The pet still learns from nothing but the answers.
 import ./diary { Entry }
 import ./guess { Clue, has_grounds, misses }
-import ./house { Scene, scenes }
+import ./house { Scene, no_scene_is_left_out, scenes }
 import ./meaning { Meaning, meanings }
 import ./note { Note }
 
 pub fn helpful_example(entry: Entry, note: Note) -> Scene? {
+  claim (result is none) == (note.is_understood(entry.guess()) or note.is_too_subtle())
+  claim if result is some(scene) {
+    if has_grounds(note.nearest(), entry.clues) {
+      entry.guess().fits(scene) != note.covers(scene)
+    } else {
+      note.covers(scene)
+    }
+  }
+
   if note.is_understood(entry.guess()) or note.is_too_subtle() { return none }
   meant = note.nearest()
 
@@ -17,6 +26,13 @@ pub fn helpful_example(entry: Entry, note: Note) -> Scene? {
   } else {
     scenes.filter(scene => meant.fits(scene))
   }
+
+  proof no_scene_is_left_out()
+  prove every scene: Scene { meant.fits(scene) == note.covers(scene) }
+  prove any scene: Scene { entry.guess().fits(scene) != note.covers(scene) }
+  prove note.covers(Scene { deed: :feed, thing: note.things[0] })
+    or note.covers(Scene { deed: :play, thing: note.things[0] })
+  prove not helpful.is_empty()
 
   // Any of those would do. A fresh one is less dull, and a telling one saves answers.
   rivals = rivals_of(meant, entry.clues)

@@ -52,6 +52,12 @@ pub Scene is Json
 pub const scenes: List<Scene> =
   Deed.all.flat_map(deed => Thing.all.map(thing => Scene { deed, thing }))
 
+pub proof fn no_scene_is_left_out() {
+  claim every scene: Scene { scenes.has(scene) }
+
+  prove every scene: Scene { scenes[24 * Int(scene.deed) + Int(scene.thing)] == scene }
+}
+
 test "every scene is listed" (deed: Deed, thing: Thing) {
   expect scenes.has(Scene { deed, thing }) and scenes.size == 3 * 24
 }

@@ -45,7 +45,7 @@ pub proof fn the_vote_decides(diary: [Occasion], word: Text) {
   }
 }
 
-proof fn clues_are_votes(meaning: Meaning, clues: [Clue], diary: [Occasion], word: Text) {
+pub proof fn clues_are_votes(meaning: Meaning, clues: [Clue], diary: [Occasion], word: Text) {
   require clues == clues_in(diary, word)
 
   claim misses(meaning, clues) == votes_against(meaning, diary, word)
