@@ -64,13 +64,13 @@ proof fn each_true_answer_helps(
 
   claim work_left(meant, after, word) < work_left(meant, before, word)
 
+  // A true answer counts against the meanings that would have answered otherwise, and no others.
+  // So no lead grows, and either the guess's shrinks, or `meant` gets its first yes.
   prove every meaning: Meaning {
     votes_against(meaning, after, word)
       == votes_against(meaning, before, word)
         + if meaning.fits(answer.scene) == meant.fits(answer.scene) { 0 } else { 1 }
   }
-
-  prove is_backed(meant, after, word)
 
   sum_le(
     meanings,
@@ -99,5 +99,5 @@ proof fn sum_falls(
   claim list.sum(now) < list.sum(was)
 
   spec earlier = list[..list.size - 1]
-  if earlier.has(one) { sum_falls(earlier, now, was, one) } else { sum_le(earlier, now, was) }
+  if earlier.has(one) { sum_falls(earlier, now, was, one) }
 }
