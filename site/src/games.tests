@@ -1,8 +1,9 @@
 // Generated games, and a plain tally of what each pet has heard in them.
 import test_tabs { BrowserTab, css, role, wait }
-import ./playing { fetch, give, teach }
+import ./playing { fetch, give, teach, write_note }
 import ./rules/family { pet_name }
-import ./rules/house { Thing }
+import ./rules/helpers { things_shaped }
+import ./rules/house { Shape, Thing }
 
 // A place in a language of four words. With so few, moves often meet on the same one.
 pub type Slot = Int where 0 <= it <= 3
@@ -20,9 +21,11 @@ pub type Move =
   | forget(Slot, is_latest: Bool)
   | rename(from: Slot, to: Slot)
   | reload
+  | note(Slot, Shape, puts_right: Bool)
+  | remove_note(Slot)
 
 // `pets` has, for each pet, a word for each occasion when it was said to that pet.
-pub data Tally { pets: List<List<Text>> = [[]], out: Int = 0 }
+pub data Tally { pets: List<List<Text>> = [[]], out: Int = 0, noted: List<Text> = [] }
 
 pub fn Tally.known(self) -> Set<Text> { Set.of(@pets[@out]) }
 
@@ -77,6 +80,8 @@ pub fn make(move: Move, tab: BrowserTab, language: [Text], edit tally: Tally) {
     :forget(slot, is_latest) => forget(tab, language[slot], is_latest, edit tally)
     :rename(from, to) => rename(tab, language[from], language[to], edit tally)
     :reload => tab.reload()
+    :note(slot, shape, puts_right) => note(tab, language[slot], shape, puts_right, edit tally)
+    :remove_note(slot) => remove_note(tab, language[slot], edit tally)
   }
 }
 
@@ -107,6 +112,7 @@ fn forget(tab: BrowserTab, word: Text, is_latest: Bool, edit tally: Tally) {
   expect tab.is_visible("Forget it") == (tally.known() != known_before)
   if tab.is_visible("Forget it") { tab.click("Forget it") }
   if tally.known().has(word) { tab.click("Close") }
+  tally.noted = tally.noted.filter(noted => tally.pets.any(heard => heard.has(noted)))
 }
 
 fn rename(tab: BrowserTab, from: Text, to: Text, edit tally: Tally) {
@@ -119,7 +125,24 @@ fn rename(tab: BrowserTab, from: Text, to: Text, edit tally: Tally) {
   expect tab.is_visible(role(:alert)) == is_taken
   if not is_taken {
     tally.pets = tally.pets.map(heard => heard.map(word => if word == from { to } else { word }))
+    tally.noted = tally.noted.map(word => if word == from { to } else { word })
   }
 
   tab.click("Close")
+}
+
+fn note(tab: BrowserTab, word: Text, shape: Shape, puts_right: Bool, edit tally: Tally) {
+  if not tally.known().has(word) { return }
+  write_note(tab, word, things_shaped(shape), "whatever we do")
+  tally.noted.push(word)
+  offer = role(:button, "Put {pet_name(tally.out)} right")
+  tab.click(if puts_right and tab.is_visible(offer) { offer } else { "Close" })
+}
+
+fn remove_note(tab: BrowserTab, word: Text, edit tally: Tally) {
+  if not tally.known().has(word) or not tally.noted.has(word) { return }
+  tab.click(role(:button, word))
+  tab.click("Remove note")
+  tab.click("Close")
+  tally.noted.retain(noted => noted != word)
 }

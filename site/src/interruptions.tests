@@ -1,6 +1,6 @@
 // Each way that a pet can speak, cut short by each way of taking its word away.
 import test_tabs { BrowserTab, css, open_tab, role, wait }
-import ./playing { fetch, give, open_with, pet_says, teach, words_spoken }
+import ./playing { fetch, give, open_with, pet_says, teach, words_spoken, write_note }
 import ./rules/family { Family }
 import ./rules/helpers { said }
 
@@ -16,6 +16,7 @@ table Speech   | bubble: Str {
   restless     | "wug!"
   refusing     | "wug!"
   enjoying     | "wug ♥"
+  put_right    | "wug?"
 }
 
 // Moss is out. Both pets take "nom" to mean anything at all, so it's no use for wishing.
@@ -45,6 +46,11 @@ fn start(speech: Speech, tab: BrowserTab) {
         tab.click("No")
         wait(1s)
       }
+    }
+    :put_right => {
+      write_note(tab, "wug", [:milk], "whatever we do")
+      tab.click("Put Moss right")
+      wait(5s)
     }
     :restless => {
       tab.click("Later")

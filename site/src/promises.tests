@@ -7,6 +7,7 @@ import ./rules/diary { Occasion }
 import ./rules/family { Family, pet_name }
 import ./rules/helpers { said }
 import ./rules/house { scenes }
+import ./rules/note { Note }
 
 with test_tabs
 
@@ -23,7 +24,8 @@ fn three_pets() -> (Family, Tally) {
   family.visit(0)
   family.hatch()
   family.hear(said("zib", :point, :yellow_duck))
-  (family, Tally { pets: [["nom"], ["nom", "wug"], ["nom", "zib"]], out: 2 })
+  family.set_note("nom", Note { things: [:milk], doing: :whatever })
+  (family, Tally { pets: [["nom"], ["nom", "wug"], ["nom", "zib"]], out: 2, noted: ["nom"] })
 }
 
 test "whatever happens, the pet that's out says only words that it was taught" (
@@ -40,6 +42,8 @@ test "whatever happens, the pet that's out says only words that it was taught" (
     for either in tabs {
       expect either.is_visible("{pet_name(tally.out)}'s dictionary")
       expect Set.of(words(either)) == tally.known()
+      expect Set.of(either.texts(css(".entry:has(.score) h3")))
+        == Set.of(tally.noted.filter(word => tally.known().has(word)))
     }
 
     for _ in 0..5 {
