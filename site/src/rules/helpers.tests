@@ -4,8 +4,9 @@ import ./meaning { Meaning }
 
 pub const blue_bowl = Meaning.both(:shape(:bowl), :color(:blue))
 
-pub const foods: List<Thing> =
-  [:kibble, :fish, :noodles, :cocoa, :green_apple, :red_apple, :milk, :yellow_apple]
+pub const foods: List<Thing> = [
+  :kibble, :fish, :noodles, :cocoa, :green_apple, :red_apple, :milk, :yellow_apple,
+]
 
 pub fn things_shaped(shape: Shape) -> List<Thing> { Thing.all.filter(it => it.shape == shape) }
 

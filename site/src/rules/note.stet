@@ -110,6 +110,10 @@ pub fn note_for(meaning: Meaning) -> Note {
 pub data Grasp { noted: Int, understood: Int }
 
 pub fn grasp(diary: [Occasion], notes: Map<Text, Note>) -> Grasp {
-  verdicts = notes.map((word, note) => look_up(diary, word).map(it => note.is_understood(it.guess())))
-  Grasp { noted: verdicts.count(it => it is not none), understood: verdicts.count(it => it == true) }
+  verdicts =
+    notes.map((word, note) => look_up(diary, word).map(it => note.is_understood(it.guess())))
+  Grasp {
+    noted: verdicts.count(it => it is not none),
+    understood: verdicts.count(it => it == true),
+  }
 }

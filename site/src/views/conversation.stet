@@ -26,7 +26,9 @@ pub view Conversation(picked: Thing) {
       </IsThis>
       :putting_right(scene, word, _) => <IsThis word={word} scene={scene}>
         "We're going through your note. "
-        for entry in household.known([word]) key entry.word { <Score word={word} guess={entry.guess()}/> }
+        for entry in household.known([word]) key entry.word {
+          <Score word={word} guess={entry.guess()}/>
+        }
       </IsThis>
       :fetched(scene, words) => <Fetched scene={scene} words={words}/>
       :wishing(wish) => <Wishing wish={wish} picked={picked}/>

@@ -15,7 +15,9 @@ pub view FamilyWords() {
       for shared in @shared_words key shared.word {
         <div class="shared-word">
           <dt>{shared.word}</dt>
-          for reading in shared.readings key reading.meaning { <Believers word={shared.word} reading={reading}/> }
+          for reading in shared.readings key reading.meaning {
+            <Believers word={shared.word} reading={reading}/>
+          }
         </div>
       }
     </dl>

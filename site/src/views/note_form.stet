@@ -85,5 +85,7 @@ pub view NoteForm(word: Text, guess: Meaning, on.put_right: Note) {
     </div>
   </form>
   <div role="status"><Score word={word} guess={guess}/></div>
-  if @note is some(note) { <Verdict note={note} guess={guess} on.settle={keep(value)} on.put_right={on.put_right(note)}/> }
+  if @note is some(note) {
+    <Verdict note={note} guess={guess} on.settle={keep(value)} on.put_right={on.put_right(note)}/>
+  }
 }

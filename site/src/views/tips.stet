@@ -10,7 +10,9 @@ pub view Tips() {
         "Pick the bowl of fish, and " <b>"Feed"</b> " again. {household.name}'s questions can wait."
       </li>
       <li>"Press " <b>"Fetch it"</b> ", and see what turns up for dinner."</li>
-      <li>"Open the word in the dictionary, and save a note of what you meant, to see its score."</li>
+      <li>
+        "Open the word in the dictionary, and save a note of what you meant, to see its score."
+      </li>
       <li>
         "Put {household.name} right, or go to "
         <b>"Family"</b>

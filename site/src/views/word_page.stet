@@ -32,10 +32,14 @@ pub view WordPage(entry: Entry, on.close, on.rename: Text) {
     </section>
     <section>
       <h3>"What I meant"</h3>
-      <NoteForm word={entry.word} guess={entry.guess()} on.put_right={
-        on.close()
-        play.put_right(entry.word, value)
-      }/>
+      <NoteForm
+        word={entry.word}
+        guess={entry.guess()}
+        on.put_right={
+          on.close()
+          play.put_right(entry.word, value)
+        }
+      />
     </section>
     <section>
       <h3>"Because"</h3>
