@@ -23,11 +23,20 @@ The family is saved in the browser, where it outlasts a crash, and its open tabs
 ## Notes
 
 - A word has one note for the whole family, with at least one thing in it. It follows a renaming, lasts while any pet knows the word, and is saved like a lesson.
-- A pet can't read your notes. Saving, changing or removing one doesn't even interrupt its question, fetch or wish, in that tab or another.
+- A pet can't read your notes. Saving, changing or removing one doesn't even interrupt its question, fetch or wish, in that tab or another. If your note earns a celebration, the pet cheers for a moment, while its question, fetch or wish stays just as it was.
 - A pet agrees with you on a thing if its guess and your note give the same answer for pointing at, eating and playing with it. "Understood" means that it agrees on all 24, whether or not it's "Sure". The score is for the saved note, and not for ticks that you haven't saved.
 - If none of a pet's meanings would score 24, the note is too subtle. The page names the one that scores highest, with ties going to the one that a pet prefers, and you can settle for that.
 - Any other note that isn't understood can be put right. Each answer is one ordinary occasion, even if it contradicts your note. True answers always end in "Understood", and eight are enough for a word with one occasion. A long, wrong history has to be outvoted, so it takes more, and the same example may come up again.
 - Later ends that early. So do changing or removing that word's note, and whatever drops any question, such as a lesson, a fetch, a reload or another tab's change to the pets.
+- "Save note" and "Settle for that" bring the score into view, with the button that it offers. The message that a press didn't count comes into view too.
+
+## Celebrations
+
+- A lesson, an answer, a Forget, "Save note" or "Settle for that" is celebrated if it turns a word to "Understood" for the pet that's out. Nothing else is, and nor is a press that was overtaken or made in another tab. Celebrating adds no occasion and changes no score.
+- One press earns one celebration, for the first such word in its phrase. For a Forget, that's the phrase of the forgotten occasion, so it may not be the word whose page is open. A word that slips can be celebrated again.
+- The pet cheers with the word in its bubble, after acting out the lesson if there was one. The stars and the banner come at once, and are scrolled into view. They're over the roof of the house, or under the note if a word's page is open, and they cover no button and take no focus.
+- They go after four and a half seconds, or as soon as the banner stops being true of the pet that's out. A word's page keeps their space until it's closed, so that no Forget slides under the pointer.
+- A screen reader hears the sentence once, even if a word's page opens or closes meanwhile. With reduced motion, the stars stay still.
 
 ## Limits
 
