@@ -18,6 +18,7 @@ live store =
   storage.slot("family", @old_store.value, area: :unsent, on.outside_change: hear_outside_change())
 
 pub live is_unreadable = @store.is_unreadable or (@store.found is none and @old_store.is_unreadable)
+pub live saved = @store.value
 pub live pets = @store.value.pets
 pub live visiting = @store.value.visiting
 pub live name = pet_name(@visiting)

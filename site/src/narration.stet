@@ -3,7 +3,7 @@ import ./rules/diary { Entry }
 import ./rules/errands { Wish }
 import ./rules/guess { Clue, agrees, has_grounds }
 import ./rules/house { Thing }
-import ./rules/meaning { meanings }
+import ./rules/meaning { Meaning, meanings }
 import ./wording { meaning_text, quoted }
 
 pub fn greeting(name: Str, word_count: Int) -> Text {
@@ -44,8 +44,8 @@ fn could_prevail(clue: Clue, entry: Entry) -> Bool {
   meanings.any(meaning => agrees(meaning, clue) and has_grounds(meaning, entry.clues))
 }
 
-pub fn understanding(name: Str, entry: Entry) -> Text {
-  "Understood! {name} takes {quoted([entry.word])} to mean {meaning_text(entry.guess())}, just as you do."
+pub fn understanding(name: Str, word: Text, guess: Meaning) -> Text {
+  "Understood! {name} takes {quoted([word])} to mean {meaning_text(guess)}, just as you do."
 }
 
 pub fn setting_off(name: Str, unknown: [Text]) -> Text {

@@ -1,5 +1,6 @@
 // What's going on in the house, and all that the person can do there.
 import ./acting { Beat, Pose }
+import ./celebration
 import ./household { Overtaken }
 import ./narration
 import ./prompt { Prompt, next_question, word_by_word }
@@ -73,16 +74,19 @@ fn say_hello() {
   start_afresh(narration.greeting(household.name, household.entries.size))
 }
 
-// Writes an occasion in the diary, and returns a sentence on what the pet made of it.
-fn tell(telling: Telling, scene: Scene, words: List<Text>) -> Text {
-  before = copy household.entries
+// Writes an occasion in the diary. Returns a sentence on what the pet made of it, and the pet's
+// cheer if that has got a word understood.
+fn tell(telling: Telling, scene: Scene, words: List<Text>) -> (Text, List<Beat>) {
+  (family, entries) = (copy household.saved, copy household.entries)
   household.hear(Occasion { teacher: :you, telling, scene, words })
-  narration.progress(household.name, words, before, household.entries)
+  progress = narration.progress(household.name, words, entries, household.entries)
+  word = celebration.consider(words, family) else return (progress, [])
+  (progress, acting.cheer([word]))
 }
 
 pub fn give_lesson(scene: Scene, words: List<Text>) {
-  progress = tell(:said, scene, words) catch Overtaken(_) { return say_hello() }
-  perform(progress, acting.lesson(scene, words), next_question(household.entries, words))
+  (progress, cheer) = tell(:said, scene, words) catch Overtaken(_) { return say_hello() }
+  perform(progress, acting.lesson(scene, words) + cheer, next_question(household.entries, words))
 }
 
 pub fn send_fetching(words: List<Text>) {
@@ -120,16 +124,16 @@ pub fn put_right(word: Text, note: Note) {
   show_house(moves_focus: true)
 }
 
-// Brings the next example, or celebrates if there's no need for one.
+// Brings the next example, or cheers if there's no need for one.
 fn go_through_note(word: Text, note: Note, news: Text) {
   entry = look_up(household.occasions, word) else panic("the pet that's out knows this word")
+  report = "{news} {score_text(note, entry.guess())}."
   if note.is_understood(entry.guess()) {
-    praise = narration.understanding(household.name, entry)
-    return perform(praise, acting.cheer([word]), next_question(household.entries, [word]))
+    return perform(report, acting.cheer([word]), next_question(household.entries, [word]))
   }
 
   scene = helpful_example(entry, note) else panic("a note that's too subtle isn't gone through")
-  perform("{news} {score_text(note, entry.guess())}.", [], :putting_right(scene, word, note))
+  perform(report, [], :putting_right(scene, word, note))
 }
 
 // This is all that a change of note can interrupt, whichever tab it comes from.
@@ -151,7 +155,10 @@ pub fn answer(is_yes: Bool) {
     :which_word(scene, word, later) =>
       take_answer(scene, [word], is_yes, word_by_word(scene, later))
     :putting_right(scene, word, note) => {
-      progress = tell(if is_yes { :yes } else { :no }, scene, [word]) catch Overtaken(_) { return }
+      (progress, _) = tell(if is_yes { :yes } else { :no }, scene, [word]) catch Overtaken(_) {
+        return
+      }
+
       go_through_note(word, note, progress)
     }
   }
@@ -159,11 +166,14 @@ pub fn answer(is_yes: Bool) {
 
 fn take_answer(scene: Scene, words: List<Text>, is_yes: Bool, follow_up: Prompt? = none) {
   // If just a note has overtaken the answer, the question stands. Otherwise `greet` drops it.
-  progress = tell(if is_yes { :yes } else { :no }, scene, words) catch Overtaken(_) { return }
-  if follow_up is some(next) { return perform(progress, [], next) }
+  (progress, cheer) = tell(if is_yes { :yes } else { :no }, scene, words) catch Overtaken(_) {
+    return
+  }
+
+  if follow_up is some(next) { return perform(progress, cheer, next) }
 
   is_settled = household.known(words).all(entry => entry.is_sure())
-  beats: List<Beat> = if is_settled { acting.cheer(words) } else { [] }
+  beats = if is_settled and cheer.is_empty() { acting.cheer(words) } else { cheer }
   perform(progress, beats, next_question(household.entries, words))
 }
 

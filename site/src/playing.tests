@@ -63,6 +63,8 @@ pub fn words(tab: BrowserTab) -> List<Text> { tab.texts(css(".entry h3")) }
 pub fn guesses(tab: BrowserTab) -> List<Text> { tab.texts(css(".entry .guess")) }
 pub fn caption(tab: BrowserTab) -> Text { tab.texts(css(".caption")).join("") }
 
+pub fn banner(tab: BrowserTab) -> Text { tab.texts(css(".banner")).join(" + ") }
+
 // The thing that the pet is holding, by its name in the code.
 pub fn held(tab: BrowserTab) -> Text? {
   if tab.count(css(".held")) == 0 { return none }

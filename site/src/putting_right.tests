@@ -1,8 +1,8 @@
 import test_tabs { BrowserTab, css, open_tab, role, wait }
 import ./answers { answer, example_shown }
 import ./playing {
-  caption, card_scores, guesses, hatch, noted_dinner, open_with, pet_says, question, saved_family,
-  teach, write_note,
+  banner, caption, card_scores, guesses, hatch, noted_dinner, open_with, pet_says, question,
+  saved_family, teach, write_note,
 }
 import ./rules/helpers { things_shaped }
 import ./rules/house { Scene }
@@ -25,6 +25,7 @@ fn answer_truly(tab: BrowserTab, word: Text, is_meant: fn(Scene) -> Bool) -> Int
   var answers = 0
   while card_scores(tab) != ["Understood"] {
     score = card_scores(tab)[0]
+    expect banner(tab) == ""
     expect caption(tab).ends_with(" {score}.")
     scene = example_shown(tab, word)
     expect tab.texts(css(".hint")) == ["We're going through your note. {score}"]
@@ -47,7 +48,8 @@ test "a baby that's wrongly sure is put right, and its parent is left as it was"
 
   put_right(tab, "nom", "Moss")
   answers = answer_truly(tab, "nom", is_dinner)
-  expect caption(tab) == "Understood! Moss takes “nom” to mean eating any food, just as you do."
+  expect banner(tab) == "Understood! Moss takes “nom” to mean eating any food, just as you do."
+  expect caption(tab) == "Oh! Now Moss thinks that “nom” means eating any food. Understood."
   expect guesses(tab) == ["eating any food"] and not is_going_through_note(tab)
   expect tab.texts(css(".grounds")) == ["From {lessons + answers} occasions ›"]
 

@@ -7,11 +7,13 @@ import ../household
 import ../play
 import ../rules/house { Thing }
 import ./dictionary
+import ./fanfare { Fanfare }
 
 const rug = (480, 656)
 
 pub view Stage(edit picked: Thing) {
   <div class="stage" id="house">
+    <Fanfare id="house-fanfare"/>
     <svg viewBox="0 0 {rooms.width} {rooms.height}" role="group" aria-label="The house">
       <Scenery/>
       for thing in Thing.all {
