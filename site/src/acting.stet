@@ -57,10 +57,19 @@ pub fn lesson(scene: Scene, words: [Text]) -> List<Beat> {
   ]
 }
 
+pub const cheer_time = 1.6s
+
 pub fn cheer(words: [Text]) -> List<Beat> {
   claim says_only(result, words)
 
-  [Beat { pose: Pose { antic: :cheer, says: words }, lasts: 1.6s }]
+  [Beat { pose: Pose { antic: :cheer, says: words }, lasts: cheer_time }]
+}
+
+// A cheer in the middle of something else, without putting down what it's holding.
+pub fn cheering(during: Pose, word: Text) -> Pose {
+  claim result.says == [word] and result.holding == during.holding
+
+  Pose { ..during, antic: :cheer, beside: none, says: [word], tone: :exclaiming }
 }
 
 // It doesn't repeat what it hears, since it may not have been taught those words.

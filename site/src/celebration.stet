@@ -1,8 +1,9 @@
 // The celebration of a word that the pet has just understood.
 import ./household
+import ./narration
 import ./rules/breakthrough { breakthrough }
 import ./rules/diary { Entry }
-import ./rules/family { Family }
+import ./rules/family { Family, pet_name }
 import ./rules/meaning { Meaning }
 
 // A busy page runs its timers late, so this leaves something to spare of the five seconds allowed.
@@ -11,6 +12,7 @@ const showing_time = 4.5s
 pub data Celebration { pet: Size, word: Text, guess: Meaning }
 
 pub var current: Celebration? = none
+pub live sentence = @current.map(it => narration.understanding(pet_name(it.pet), it.word, it.guess))
 
 // How many there have been in this tab, which tells one from the next even if they're alike.
 pub var count = 0

@@ -1,8 +1,8 @@
 import json
 import test_tabs { BrowserTab, css, open_tab, role, wait }
 import ./playing {
-  banner, caption, card_scores, fetch, noted_dinner, open_with, page_score, pet_says, question,
-  saved_family, teach, write_note,
+  banner, caption, card_scores, fetch, guesses, noted_dinner, open_with, page_score, pet_says,
+  question, saved_family, teach, write_note,
 }
 import ./rules/helpers { foods, said, things_shaped }
 import ./rules/house { Thing }
@@ -16,7 +16,7 @@ fn is_cheering(tab: BrowserTab, word: Str) -> Bool {
   pet_says(tab) == "{word}!" and tab.count(css(".pet .antic-cheer")) == 1
 }
 
-fn is_quiet(tab: BrowserTab) -> Bool { tab.count(css(".banner, .star")) == 0 }
+fn is_quiet(tab: BrowserTab) -> Bool { tab.count(css(".banner, .sparkle")) == 0 }
 
 // One more food would get "nom" understood.
 fn one_lesson_short() -> BrowserTab {
@@ -38,7 +38,7 @@ test "a lesson that gets a word understood is celebrated, and the next one isn't
   var expected = saved_family(tab)
   expected.hear(said("nom", :feed, :red_apple))
   feed_apple(tab)
-  expect tab.count(css(".stage .star")) > 10 and tab.is_focused("Feed")
+  expect tab.count(css(".stage .sparkle")) > 10 and tab.is_focused("Feed")
   wait(2.5s)
   expect is_cheering(tab, "nom") and banner(tab) == dinner_praise
   wait(2.4s)
@@ -195,9 +195,143 @@ test "over the house, it comes into view, and even the longest banner covers no 
 test "the stars burst, unless motion is reduced" {
   tab = one_lesson_short()
   feed_apple(tab)
-  tilted = tab.bounding_boxes(css(".star"))
+  tilted = tab.bounding_boxes(css(".sparkle"))
   tab.set_reduced_motion(true)
-  upright = tab.bounding_boxes(css(".star"))
+  upright = tab.bounding_boxes(css(".sparkle"))
   expect upright.size == tilted.size and banner(tab) == dinner_praise
   for at, star in upright { expect star.width < tilted[at].width }
+}
+
+fn is_on_page(tab: BrowserTab) -> Bool {
+  tab.count(css("dialog .banner")) == 1
+    and tab.count(css("dialog .sparkle")) > 10
+    and tab.count(css(".stage .banner, .stage .sparkle")) == 0
+}
+
+// What a screen reader is given to announce about understanding.
+fn announced(tab: BrowserTab) -> List<Text> {
+  tab.texts(css("[role=status] > :not([aria-hidden=true])"))
+    .filter(it => it.contains("Understood!"))
+}
+
+const last_forget = ".occasions li:last-child button"
+
+test "a word that has slipped is celebrated again, on its page, when the slip is forgotten" {
+  tab = one_lesson_short()
+  feed_apple(tab)
+  teach(tab, "nom", "Feed", "green cup of milk")
+  teach(tab, "nom", "Point", "red apple")
+  expect guesses(tab) == ["any food"] and card_scores(tab) == ["Agrees on 16 of 24"]
+  tab.click(role(:button, "nom"))
+  tab.click(css(last_forget))
+  expect is_on_page(tab) and announced(tab) == [dinner_praise] and is_cheering(tab, "nom")
+  expect tab.count(css(".occasions li")) == 3
+  expect question(tab).ends_with("“nom”?") and is_quiet(tab)
+
+  tab.click(css(last_forget))
+  expect page_score(tab) == "Understood" and is_quiet(tab)
+}
+
+test "a Forget celebrates another word of its phrase, over the house if the page's word is lost" {
+  is_lost = each(false, true)
+  tab = one_lesson_short()
+  feed_apple(tab)
+  if not is_lost { teach(tab, "wug", "Point", "red ball") }
+  teach(tab, "wug nom", "Point", "red apple")
+  tab.click(role(:button, "wug"))
+  tab.click(css(last_forget))
+  if is_lost { tab.click("Forget it") }
+  expect announced(tab) == [dinner_praise] and is_cheering(tab, "nom")
+  expect is_on_page(tab) == not is_lost
+}
+
+test "settling and saving are celebrated, but not for a word that was already understood" {
+  praise = "Understood! Pip takes “wug” to mean anything at all, just as you do."
+  tab = open_tab("/")
+  teach(tab, "wug", "Point", "yellow bear")
+  teach(tab, "wug", "Point", "red duck")
+  wait(5s)
+  pets = copy saved_family(tab).pets
+  write_note(tab, "wug", Thing.all.filter(thing => thing != :red_ball), "whatever we do")
+  expect page_score(tab) == "Agrees on 23 of 24" and is_quiet(tab)
+  tab.click("Settle for that")
+  expect is_on_page(tab) and announced(tab) == [praise] and is_cheering(tab, "wug")
+  wait(4.9s)
+  expect is_quiet(tab) and pet_says(tab) == ""
+
+  tab.click("Save note")
+  expect is_quiet(tab) and pet_says(tab) == ""
+  for button in ["Remove note", "All", "Save note"] { tab.click(button) }
+  expect is_on_page(tab) and announced(tab) == [praise] and is_cheering(tab, "wug")
+  expect tab.is_focused("Save note") and saved_family(tab).pets == pets
+}
+
+test "a note that's changed to the guess is celebrated, even while it's being gone through" {
+  tab = open_with(noted_dinner())
+  tab.click(role(:button, "nom"))
+  tab.click("Put Pip right")
+  write_note(tab, "nom", [:kibble, :fish, :buttons, :cactus], "whatever we do")
+  expect is_on_page(tab) and is_cheering(tab, "nom")
+  wait(5s)
+  expect tab.has_text(css(".hint"), "It's torn between")
+}
+
+test "a celebration follows a word's page as it opens and closes, and isn't announced again" {
+  tab = one_lesson_short()
+  feed_apple(tab)
+  expect announced(tab) == [dinner_praise]
+  tab.click(role(:button, "nom"))
+  expect is_on_page(tab) and announced(tab).is_empty()
+  tab.click("Close")
+  expect tab.texts(css(".stage .banner")) == [dinner_praise] and announced(tab).is_empty()
+
+  tab.click(role(:button, "nom"))
+  tab.click("Remove note")
+  tab.click("Close")
+  write_note(tab, "nom", foods, "only eating")
+  expect announced(tab) == [dinner_praise]
+  tab.click("Close")
+  expect tab.texts(css(".stage .banner")) == [dinner_praise] and announced(tab).is_empty()
+}
+
+test "an overtaken Forget, Save note or Settle earns nothing until it's pressed again" {
+  button = each(css(last_forget), Text("Save note"), Text("Settle for that"))
+  var family = noted_dinner()
+  family.hear(said("nom", :feed, :red_apple))
+  if button == css(last_forget) {
+    family.hear(said("nom", :point, :red_apple))
+  } else {
+    family.set_note("nom", Note { things: foods.filter(it => it != :milk), doing: :eating })
+  }
+
+  tab = open_with(family)
+  tab.click(role(:button, "nom"))
+  if button == "Save note" { tab.click(role(:checkbox, "green cup of milk")) }
+  family.hear(said("wug", :point, :red_ball))
+  tab.store(:unsent, "family", json.encode(family), is_heard: false)
+  tab.click(button)
+  expect tab.has_text(role(:alert), "didn't count") and is_quiet(tab)
+  tab.click(button)
+  expect banner(tab) == dinner_praise
+}
+
+test "on a long page, it comes into view and covers no button, and none moves when it goes" {
+  set_time_limit(120s)
+  (width, height) = each((320, 480), (390, 700), (1280, 720))
+  word = "w".repeat(16)
+  var family = Family()
+  for _ in 0..15 { family.hear(said(word, :play, :red_ball)) }
+  family.hear(said(word, :play, :blue_duck))
+  family.hear(said(word, :point, :blue_duck))
+  lounge = Thing.all.filter(thing => thing.room == :lounge)
+  family.set_note(word, Note { things: lounge, doing: :playing })
+  tab = open_with(family)
+  tab.resize(width, height)
+  tab.click(role(:button, word))
+  tab.click(css(last_forget))
+  expect is_in_view(tab, css(".banner"), height) and covers_none(tab, "dialog :is(button, input)")
+  expect not tab.overflows_horizontally(css("dialog"))
+  buttons = tab.bounding_boxes(css("dialog button"))
+  wait(5s)
+  expect is_quiet(tab) and tab.bounding_boxes(css("dialog button")) == buttons
 }

@@ -11,12 +11,20 @@ import ./rules/house { Scene, Thing }
 import ./rules/note { Note }
 import ./wording { quoted, score_text }
 
-pub var pose = Pose {}
 pub var caption: Text = ""
 pub var prompt = Prompt.nothing
 
 // The prompt that's showing, or that will be once the pet has stopped moving.
 var intent = Prompt.nothing
+
+// How far the pet has got in acting out its beats.
+var acted = Pose {}
+
+pub live pose = if cheer_in_passing.running and celebration.current is some(it) {
+  acting.cheering(@acted, it.word)
+} else {
+  @acted
+}
 
 // Every page test checks these each time that the page settles. The pet that's out has heard each
 // word that it's saying or is about to, and a question or a wish never outlives what it rests on.
@@ -44,12 +52,12 @@ action perform(caption: Text, beats: List<Beat>, next: Prompt) {
   @prompt = :nothing
   @intent = next
   for beat in beats + acting.lead_in(next) {
-    @pose = beat.pose
+    @acted = beat.pose
     if beat.caption is some(line) { @caption = line }
     await sleep(beat.lasts)
   }
 
-  @pose = acting.waiting_pose(next)
+  @acted = acting.waiting_pose(next)
   @prompt = next
 }
 
@@ -136,6 +144,22 @@ fn go_through_note(word: Text, note: Note, news: Text) {
   perform(report, [], :putting_right(scene, word, note))
 }
 
+pub fn set_note(word: Text, note: Note?) {
+  // A pet can't read notes, so even one that's celebrated leaves its question, fetch or wish alone.
+  claim perform never called
+
+  family = copy household.saved
+  household.set_note(word, note)
+  if celebration.consider([word], family) is not none { cheer_in_passing() }
+}
+
+// While this runs, `pose` shows a cheer on top of whatever is being acted out.
+action cheer_in_passing() {
+  restart if running
+
+  await sleep(acting.cheer_time)
+}
+
 // This is all that a change of note can interrupt, whichever tab it comes from.
 task leave_outdated_note {
   run while @intent is :putting_right(_, word, note) and household.note_on(word) != note
@@ -212,8 +236,12 @@ pub fn dismiss() {
 pub fn forget(occasion: Int) {
   claim start_afresh called
 
+  family = copy household.saved
   household.forget(occasion) catch Overtaken(_) { return say_hello() }
   start_afresh("{household.name} has forgotten all about that.")
+  if celebration.consider(family.pet().diary[occasion].words, family) is some(word) {
+    perform(@caption, acting.cheer([word]), @intent)
+  }
 }
 
 // Returns false if the new spelling is already a word.

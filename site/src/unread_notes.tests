@@ -50,6 +50,17 @@ test "saving, changing or removing a note doesn't interrupt the pet, from either
   expect (doings(tab), saved_family(tab).pets) == before
 }
 
+test "a note that's celebrated gets a cheer, and then the pet is just as it was" {
+  tab = open_with(noted_dinner())
+  occupy(each(Occupation.all), tab)
+  wait(5s)
+  (strip, bubble, thing) = doings(tab)
+  write_note(tab, "nom", [:kibble, :fish, :buttons, :cactus], "whatever we do")
+  expect doings(tab) == (strip, "nom!", thing) and tab.count(css(".pet .antic-cheer")) == 1
+  wait(2s)
+  expect doings(tab) == (strip, bubble, thing) and tab.count(css(".pet .antic-cheer")) == 0
+}
+
 test "an answer that a note has overtaken can be given again" {
   tab = open_with(noted_dinner())
   occupy(:fetching, tab)

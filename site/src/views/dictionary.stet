@@ -13,10 +13,12 @@ pub live spotlight = household.entries.first_where(entry => entry.word == @hover
 
 pub fn clear_spotlight() { @hovered = none }
 
+var opened: Text? = none
+live open_entry = household.entries.first_where(entry => entry.word == @opened)
+pub live is_page_open = @open_entry is not none
+
 pub view Dictionary() {
-  var opened: Text? = none
   live latest_first = household.entries.sorted_by(entry => -(entry.clues.last()?.occasion else 0))
-  live open_entry = household.entries.first_where(entry => entry.word == @opened)
 
   // Without this, a forgotten word's page would spring open if the word were taught again.
   task close_lost_page {

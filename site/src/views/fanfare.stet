@@ -1,8 +1,6 @@
 // The stars and the banner. They keep to a space of their own, so that they cover no button.
 import icons { Icon }
 import ../celebration
-import ../household
-import ../narration
 
 // Where each star ends up, in hundredths of that space, and its size in tenths of the text's.
 const stars: List<(Int, Int, Int)> = [
@@ -11,31 +9,48 @@ const stars: List<(Int, Int, Int)> = [
   (96, 79, 15),
 ]
 
-pub view Fanfare(id: HtmlName) {
-  // On a phone, the top of the house may have been scrolled away.
-  task come_into_view {
-    run while celebration.current is not none
+pub type Place = house | page
+
+pub view Fanfare(place: Place, is_in_front: Bool = true) {
+  // The latest celebration to begin anywhere else. If it moves here, it isn't news any more.
+  var begun_elsewhere = celebration.count
+  var last_shown: Text? = none
+  live showing = if is_in_front { celebration.sentence } else { none }
+  live is_news = celebration.count != @begun_elsewhere
+
+  task follow_from_behind {
+    run while not is_in_front
     restart on celebration.count
 
-    Window.scroll_into_view(id)
+    @begun_elsewhere = celebration.count
+  }
+
+  task come_into_view {
+    run while @showing is not none
+    restart on celebration.count
+
+    @last_shown = @showing
+    if @is_news { Window.scroll_into_view("fanfare-{place.name}") }
   }
 
   // A screen reader only announces what's added to a status that's already there.
-  <div id={id} role="status">
-    if celebration.current is some(it) {
-      <div class="fanfare" key={celebration.count}>
-        for at, (across, down, size) in stars key at {
-          <span
-            class="star"
-            style.left="{across}%"
-            style.top="{down}%"
-            style.font-size="{size * 10}%"
-          >
-            <Icon name={icons.star}/>
-          </span>
-        }
-        <p class="banner">{narration.understanding(household.name, it.word, it.guess)}</p>
+  <div id="fanfare-{place.name}" class="on-{place.name}" role="status">
+    if @showing is some(sentence) {
+      <div class="fanfare" class.news={@is_news} aria-hidden={not @is_news} key={celebration.count}>
+        <Stars/>
+        <p class="banner">{sentence}</p>
       </div>
+    } else if place == :page and @last_shown is some(sentence) {
+      // This keeps the space. If that closed up, a Forget could slide under the pointer.
+      <div class="fanfare"><p class="spacer">{sentence}</p></div>
     }
   </div>
+}
+
+view Stars() {
+  for at, (across, down, size) in stars key at {
+    <span class="sparkle" style.left="{across}%" style.top="{down}%" style.font-size="{size * 10}%">
+      <Icon name={icons.star}/>
+    </span>
+  }
 }

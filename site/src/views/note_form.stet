@@ -1,6 +1,7 @@
 // Where the person ticks what they meant by a word, and sees how near the pet has come.
 import ../art/things { Picture }
 import ../household { Overtaken }
+import ../play
 import ../rules/house { Scene, Thing }
 import ../rules/meaning { Meaning }
 import ../rules/note { Doing, Note }
@@ -30,7 +31,7 @@ pub view NoteForm(word: Text, guess: Meaning, on.put_right: Note) {
   }
 
   fn keep(meant: Note?) {
-    household.set_note(word, meant) catch Overtaken(_) { return }
+    play.set_note(word, meant) catch Overtaken(_) { return }
     @draft = none
     @is_refused = false
   }

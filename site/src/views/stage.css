@@ -1,7 +1,4 @@
 .stage { position: relative; container-type: inline-size; user-select: none }
-
-/* A celebration has the roof, above the highest thing. If it needs more, it pushes the house down. */
-.stage { --fanfare-height: 16.4cqi }
 .stage > svg { display: block; width: 100% }
 
 .pickable { cursor: pointer; outline: none }

@@ -13,7 +13,7 @@ const rug = (480, 656)
 
 pub view Stage(edit picked: Thing) {
   <div class="stage" id="house">
-    <Fanfare id="house-fanfare"/>
+    <Fanfare place={:house} is_in_front={not dictionary.is_page_open}/>
     <svg viewBox="0 0 {rooms.width} {rooms.height}" role="group" aria-label="The house">
       <Scenery/>
       for thing in Thing.all {

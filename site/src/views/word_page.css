@@ -4,7 +4,9 @@ header { display: flex; align-items: center; justify-content: space-between; mar
 h2 { margin: 0; font: italic 700 2.2rem var(--font-words); overflow-wrap: anywhere }
 h3 { margin: 0; color: var(--muted-foreground); font-size: 0.8rem; letter-spacing: 0.06em; text-transform: uppercase }
 section, form { display: grid; gap: 0.5rem; justify-items: start }
-.rename { display: flex; gap: 0.5rem }
+section > button { white-space: normal; overflow-wrap: anywhere }
+form { grid-template-columns: minmax(0, 1fr) }
+.rename { display: flex; gap: 0.5rem; max-width: 100% }
 .rename input { min-width: 0 }
 p, li { margin: 0 }
 .belief { font-size: 1.1rem }

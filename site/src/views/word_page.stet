@@ -11,6 +11,7 @@ import ../rules/meaning { Meaning }
 import ../rules/phrase { read_phrase }
 import ../wording { meaning_text, occasion_text, quoted }
 import ./dictionary { Pictures }
+import ./fanfare { Fanfare }
 import ./note_form { NoteForm }
 import ./overtaken_note { OvertakenNote }
 
@@ -40,6 +41,7 @@ pub view WordPage(entry: Entry, on.close, on.rename: Text) {
           play.put_right(entry.word, value)
         }
       />
+      <Fanfare place={:page}/>
     </section>
     <section>
       <h3>"Because"</h3>
