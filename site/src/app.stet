@@ -43,7 +43,7 @@ view Page() {
         "The pets that were last saved here couldn't be read."
       </p>
     }
-    <OvertakenNote/>
+    <OvertakenNote id="overtaken"/>
     <section class="play" aria-label="Play">
       <Stage picked={edit @picked}/>
       <Conversation picked={@picked}/>

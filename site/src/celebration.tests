@@ -1,8 +1,8 @@
 import json
 import test_tabs { BrowserTab, css, open_tab, role, wait }
 import ./playing {
-  banner, caption, card_scores, fetch, guesses, noted_dinner, open_with, page_score, pet_says,
-  question, saved_family, teach, write_note,
+  banner, caption, card_scores, fetch, guesses, is_in_view, noted_dinner, open_with, page_score,
+  pet_says, question, saved_family, teach, write_note,
 }
 import ./rules/helpers { foods, said, things_shaped }
 import ./rules/house { Thing }
@@ -161,11 +161,6 @@ test "a banner goes as soon as it isn't true, whichever tab made it so, and does
   }
 
   expect is_quiet(tab)
-}
-
-fn is_in_view(tab: BrowserTab, target: Str, height: Int) -> Bool {
-  box = tab.bounding_box(target)
-  box.y > -1.0 and box.y + box.height < F64(height) + 1.0
 }
 
 // The stars are cut off at the edge of the fanfare, so it's enough that it's clear of the buttons.

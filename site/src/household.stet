@@ -49,7 +49,13 @@ pub data Overtaken {}
 // Whether the person's latest change was dropped for that reason.
 pub var was_overtaken = false
 
-pub fn note_overtaken() { @was_overtaken = true }
+// Counts all such changes, since the same message may be due twice running.
+pub var times_overtaken = 0
+
+pub fn note_overtaken() {
+  @was_overtaken = true
+  @times_overtaken += 1
+}
 
 // A press is about the pet, the words and the occasions that were on the screen. In any other
 // family, it could reach the wrong ones.

@@ -1,8 +1,9 @@
 // A tab hears of another's save a moment late, and the person may click in between.
 import json
 import test_tabs { BrowserTab, css, open_tab, role }
-import ./playing { open_with, question, saved_family, teach, words }
+import ./playing { is_in_view, open_with, question, saved_family, teach, words }
 import ./rules/helpers { said }
+import ./rules/house { Thing }
 import ./rules/note { Note }
 
 with test_tabs
@@ -144,4 +145,21 @@ test "no press changes a family that isn't the one on the screen, and the tab ca
   expected.hear(said("blick", :point, :red_boot))
   teach(tab, "blick", "Point", "red boot")
   expect saved_family(tab) == expected and not tab.is_visible(role(:alert))
+}
+
+test "on a phone, the message comes into view for each press that doesn't count" {
+  set_time_limit(120s)
+  press = each(Press.all)
+  var family = on_screen()
+  tab = open_with(family)
+  tab.resize(390, 500)
+  button = get_ready(press, tab)
+  for thing in [Thing.fish, :cactus] {
+    family.set_note("wug", Note { things: [thing], doing: :whatever })
+    save_unheard(tab, family)
+    tab.click(button)
+    message = if tab.count(css("dialog")) > 0 { "dialog [role=alert]" } else { "[role=alert]" }
+    expect tab.texts(css(message)) == [apology] and is_in_view(tab, css(message), 500)
+    if press == :forget_word { tab.click("Forget") }
+  }
 }

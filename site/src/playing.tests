@@ -90,3 +90,16 @@ pub fn words_spoken(tab: BrowserTab) -> List<Text> {
   plain = pet_says(tab).replace("?", "").replace("!", "").replace("♥", "")
   plain.words().list().map(word => Text(word))
 }
+
+// Whether all of it can be seen in a window of this height, and inside a word's page if one is open.
+pub fn is_in_view(tab: BrowserTab, target: Str, height: Int) -> Bool {
+  var top = 0.0, bottom = F64(height)
+  if tab.count(css("dialog")) > 0 {
+    frame = tab.bounding_box(css("dialog"))
+    top = max(top, frame.y)
+    bottom = min(bottom, frame.y + frame.height)
+  }
+
+  box = tab.bounding_box(target)
+  box.y > top - 1.0 and box.y + box.height < bottom + 1.0
+}

@@ -1,10 +1,10 @@
 import test_tabs { BrowserTab, css, open_tab, role, wait }
 import ./answers { answer, example_shown }
 import ./playing {
-  banner, caption, card_scores, guesses, hatch, noted_dinner, open_with, pet_says, question,
-  saved_family, teach, write_note,
+  banner, caption, card_scores, guesses, hatch, is_in_view, noted_dinner, open_with, pet_says,
+  question, saved_family, teach_dinner, page_score, teach, write_note,
 }
-import ./rules/helpers { things_shaped }
+import ./rules/helpers { foods, things_shaped }
 import ./rules/house { Scene }
 import ./rules/note { Note }
 
@@ -174,4 +174,22 @@ test "on a phone, the example and the score come into view, and Tab reaches Yes"
     expect tab.is_focused("Yes")
     tab.press("enter")
   }
+}
+
+test "the score and the offer come into view, and the one celebration at the end can be seen" {
+  (width, height) = each((390, 700), (1280, 720))
+  tab = open_tab("/")
+  tab.resize(width, height)
+  teach_dinner(tab)
+  write_note(tab, "nom", foods, "only eating")
+  expect page_score(tab) == "Agrees on 14 of 24" and is_in_view(tab, css("dialog .score"), height)
+  expect is_in_view(tab, "Put Pip right", height) and tab.is_focused("Save note")
+
+  tab.click("Put Pip right")
+  _ = answer_truly(tab, "nom", is_dinner)
+  expect banner(tab) == "Understood! Pip takes “nom” to mean eating any food, just as you do."
+  expect is_in_view(tab, css(".banner"), height)
+  expect tab.count(role(:status), showing: "Understood!") == 1
+  wait(4.9s)
+  expect banner(tab) == ""
 }

@@ -1,6 +1,7 @@
 .note-form { display: grid; gap: 0.6rem; justify-items: stretch; width: 100%; max-width: none; outline: none }
 .row { --gap: 0.35rem 0.5rem }
 .row p { flex: 1; margin: 0; font-size: 0.9rem }
+#note-score { scroll-margin: 0.75rem }
 fieldset { min-width: 0; margin: 0; padding: 0; border: 0 }
 
 .things { --picture-size: 100%; display: grid; grid-template-columns: repeat(8, minmax(0, 1fr)); gap: 0.3rem }

@@ -34,6 +34,16 @@ pub view NoteForm(word: Text, guess: Meaning, on.put_right: Note) {
     play.set_note(word, meant) catch Overtaken(_) { return }
     @draft = none
     @is_refused = false
+    if meant is not none { show_score() }
+  }
+
+  // The score comes last, so that it wins if there isn't room for all of the verdict too.
+  action show_score() {
+    restart if running
+
+    await next_draw()
+    Window.scroll_into_view("verdict")
+    Window.scroll_into_view("note-score")
   }
 
   fn submit() {
@@ -85,7 +95,7 @@ pub view NoteForm(word: Text, guess: Meaning, on.put_right: Note) {
       }
     </div>
   </form>
-  <div role="status"><Score word={word} guess={guess}/></div>
+  <div id="note-score" role="status"><Score word={word} guess={guess}/></div>
   if @note is some(note) {
     <Verdict note={note} guess={guess} on.settle={keep(value)} on.put_right={on.put_right(note)}/>
   }

@@ -8,7 +8,7 @@ import ../wording { meaning_text }
 pub view Verdict(note: Note, guess: Meaning, on.settle: Note, on.put_right) {
   live nearest = note.nearest()
 
-  <div class="verdict" tabindex="-1">
+  <div class="verdict" id="verdict" tabindex="-1">
     for mistake in Mistake.all {
       examples = note.examples_of(mistake, guess)
       if not examples.is_empty() {

@@ -1,6 +1,10 @@
 import test_tabs { BrowserTab, css, open_tab, role }
-import ../playing { noted_dinner, open_with, page_score, saved_family, teach, write_note }
-import ../rules/helpers { things_shaped }
+import ../playing {
+  is_in_view, noted_dinner, open_with, page_score, saved_family, teach, write_note,
+}
+import ../rules/family { Family }
+import ../rules/house { Thing }
+import ../rules/helpers { said, things_shaped }
 
 with test_tabs
 
@@ -60,4 +64,22 @@ test "the right thing with a doing that no pet can think of is too subtle" {
   expect tab.count(css(".mistake")) == 1 and pictured(tab, :wrong_doing) == ["the red ball"]
   expect tab.texts(css(".too-subtle"))
     == ["No pet can think of this. The nearest is any red ball, at 23 of 24."]
+}
+
+test "however many pictures there are, the score and its button come into view together" {
+  set_time_limit(120s)
+  (width, height) = each((320, 480), (320, 680), (390, 700), (700, 320), (1280, 720))
+  var family = Family()
+  family.hear(said("wug", :point, :red_ball))
+  family.hear(said("wug", :point, :yellow_bear))
+  tab = open_with(family)
+  tab.resize(width, height)
+
+  // Pip takes it to mean anything big, so every thing is under one of the three headings.
+  write_note(tab, "wug", Thing.all.filter(it => it.bulk == :little or it == :kibble), "only eating")
+  expect page_score(tab) == "Agrees on 0 of 24" and tab.count(css(".mistake")) == 3
+  expect is_in_view(tab, css("dialog .score"), height)
+    and is_in_view(tab, "Settle for that", height)
+  tab.click("Settle for that")
+  expect is_in_view(tab, css("dialog .score"), height) and is_in_view(tab, "Put Pip right", height)
 }

@@ -23,7 +23,7 @@ pub view WordPage(entry: Entry, on.close, on.rename: Text) {
         <Icon name={icons.x}/>
       </button>
     </header>
-    <OvertakenNote/>
+    <OvertakenNote id="overtaken-on-page"/>
     <section>
       <p class="belief">
         "{household.name} {if entry.is_sure() { "is sure" } else { "thinks" }} it means "
