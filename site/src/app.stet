@@ -1,5 +1,6 @@
 import widgets/dialog
 import widgets/tabs
+import ./celebration
 import ./household
 import ./play
 import ./rules/family { Family }
@@ -29,6 +30,12 @@ claim never uses Family.forget except [play.forget]
 claim never uses Family.rename except [play.rename]
 claim never uses Family.hatch except [play.hatch]
 claim never uses Family.new except [play.start_over, household.old_store]
+
+// Only a press in this tab can be celebrated, and only once its change has gone through.
+claim never uses celebration.consider except [play.tell, play.forget, play.set_note]
+claim before celebration.consider(_, _) {
+  household.hear returned _ or household.forget returned _ or household.set_note returned _
+}
 
 view Page() {
   var picked = Thing.kibble

@@ -19,6 +19,13 @@ pub var count = 0
 
 // Call this once a press has changed the family. Returns the word that's celebrated, if any is.
 pub fn consider(phrase: [Text], before: Family) -> Text? {
+  claim before show(shown) { last breakthrough returned found and found == shown }
+  claim show.calls.size == if result is none { 0 } else { 1 }
+  claim last breakthrough returned found and found == result
+
+  // Celebrating saves nothing, so it can't add an occasion or change a score.
+  claim never uses household.change
+
   word = try breakthrough(phrase, before, household.saved)
   show(word)
   word

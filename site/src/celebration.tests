@@ -1,9 +1,11 @@
 import json
 import test_tabs { BrowserTab, css, open_tab, role, wait }
+import ./games { Move, Tally, make }
 import ./playing {
   banner, caption, card_scores, fetch, guesses, is_in_view, noted_dinner, open_with, page_score,
   pet_says, question, saved_family, teach, write_note,
 }
+import ./rules/family { pet_name }
 import ./rules/helpers { foods, said, things_shaped }
 import ./rules/house { Thing }
 import ./rules/note { Note }
@@ -329,4 +331,60 @@ test "on a long page, it comes into view and covers no button, and none moves wh
   buttons = tab.bounding_boxes(css("dialog button"))
   wait(5s)
   expect is_quiet(tab) and tab.bounding_boxes(css("dialog button")) == buttons
+}
+
+test "on a phone, a note's score and its celebration are in view together" {
+  tab = open_tab("/")
+  tab.resize(390, 500)
+  teach(tab, "dax", "Point", "red ball")
+  write_note(tab, "dax", [:red_ball], "whatever we do")
+  expect is_in_view(tab, css("dialog .score"), 500) and is_in_view(tab, css(".banner"), 500)
+}
+
+data Turn { move: Move, is_in_second_tab: Bool }
+type Game = List<Turn> where it.size <= 4
+
+// With all 24 things, a short game would seldom get a word understood.
+fn about_balls(move: Move) -> Move {
+  things: List<Thing> = [:blue_ball, :green_ball, :red_ball, :milk]
+  match move {
+    :say(first, second, verb, thing) => :say(first, second, verb, things[Int(thing) % things.size])
+    :note(slot, _, puts_right) => :note(slot, :ball, puts_right)
+    else => move
+  }
+}
+
+fn understood(tab: BrowserTab) -> List<Text> { tab.texts(css(".entry:has(.score.success) h3")) }
+
+test "whatever happens, just the presses that turn a card to Understood are celebrated" (
+  game: Game,
+) {
+  set_time_limit(120s)
+
+  // A lesson would get "zib" or "dax" understood, a note "nom", and a Forget "wug".
+  var family = Family()
+  family.hear(said("zib dax wug nom", :point, :red_ball))
+  family.hear(said("wug nom", :point, :blue_ball))
+  family.hear(said("wug", :point, :milk))
+  var tally = Tally { pets: [["zib", "dax", "wug", "nom", "wug", "nom", "wug"]] }
+  for word in ["zib", "dax", "wug"] {
+    family.set_note(word, Note { things: things_shaped(:ball), doing: :whatever })
+    tally.noted.push(word)
+  }
+
+  tabs = [open_with(family), open_tab("/")]
+  for turn in game {
+    wait(5s)
+    (tab, other) = if turn.is_in_second_tab { (tabs[1], tabs[0]) } else { (tabs[0], tabs[1]) }
+    before = understood(tab)
+    make(about_balls(turn.move), tab, ["zib", "dax", "wug", "nom"], edit tally)
+    won = understood(tab).filter(word => not before.has(word))
+    expect is_quiet(other)
+    if won.is_empty() or turn.move is :rename(..) | :visit(_) | :hatch {
+      expect is_quiet(tab)
+    } else {
+      opening = "Understood! {pet_name(tally.out)} takes"
+      expect won.any(word => banner(tab).starts_with("{opening} “{word}” to mean any ball,"))
+    }
+  }
 }

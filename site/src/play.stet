@@ -146,7 +146,7 @@ fn go_through_note(word: Text, note: Note, news: Text) {
 
 pub fn set_note(word: Text, note: Note?) {
   // A pet can't read notes, so even one that's celebrated leaves its question, fetch or wish alone.
-  claim perform never called
+  claim never uses perform
 
   family = copy household.saved
   household.set_note(word, note)
