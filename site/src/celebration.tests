@@ -388,3 +388,15 @@ test "whatever happens, just the presses that turn a card to Understood are cele
     }
   }
 }
+
+test "on a phone, it comes into view after a Forget that had to be confirmed" {
+  tab = one_lesson_short()
+  tab.resize(390, 500)
+  feed_apple(tab)
+  teach(tab, "wug nom", "Point", "red apple")
+  tab.click(role(:button, each("nom", "wug")))
+  tab.click(css(last_forget))
+  tab.click("Forget it")
+  wait(1s)
+  expect announced(tab) == [dinner_praise] and is_in_view(tab, css(".banner"), 500)
+}
