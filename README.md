@@ -16,6 +16,7 @@ It's written in Stet, whose pages are experimental. It has only been tried in Ch
 - **Read its dictionary.** Each word shows everything that the pet thinks it covers. Open one to see the occasions behind the guess, to make the pet forget one, or to respell the word.
 - **Say what you meant,** on a word's page. Tick the things, choose "whatever we do", "only eating" or "only playing", and save. The page then scores the pet's guess, and pictures where it's wrong.
 - **Put the pet right,** from the same page. It brings examples for you to answer until it has understood.
+- **Celebrate.** However you get a word understood, the pet cheers, with stars and a banner.
 - **Hatch an egg,** under Family. The parent teaches the baby all that it believes. You can go on teaching any pet, and see where their words part company.
 
 The family is saved in the browser, where it outlasts a crash, and its open tabs share it. A press that another tab's change has overtaken doesn't count, and the page says so.
@@ -28,7 +29,7 @@ The family is saved in the browser, where it outlasts a crash, and its open tabs
 - If none of a pet's meanings would score 24, the note is too subtle. The page names the one that scores highest, with ties going to the one that a pet prefers, and you can settle for that.
 - Any other note that isn't understood can be put right. Each answer is one ordinary occasion, even if it contradicts your note. True answers always end in "Understood", and eight are enough for a word with one occasion. A long, wrong history has to be outvoted, so it takes more, and the same example may come up again.
 - Later ends that early. So do changing or removing that word's note, and whatever drops any question, such as a lesson, a fetch, a reload or another tab's change to the pets.
-- "Save note" and "Settle for that" bring the score into view, with the button that it offers. The message that a press didn't count comes into view too.
+- "Save note" and "Settle for that" bring the score into view, with "Put Pip right" or "Settle for that" if one is offered. In a short window, that button comes before the pictures. The message that a press didn't count comes into view too.
 
 ## Celebrations
 
@@ -68,29 +69,33 @@ The rules are in site/src/rules/, prompt.stet and acting.stet, which have no var
 | Each pet has its own diary | A lesson or an answer adds one occasion for the pet that's out. Apart from Start over, no change to a family loses a pet or alters its parent, and only renaming touches a pet that isn't out. | Saving, and using two tabs. A real crash has only been tried by hand. |
 | Forgetting loses just that occasion | The other lessons are kept, and so are the answers about any word that's still known. The answers about a lost word go. A word that wasn't part of the occasion keeps its guess and its doubts. | That each Forget button is for the occasion beside it. |
 | It takes its words literally | No scene fits more of the words that it's sent with than the one that it fetches. It has a wish exactly when it has a word that fits some meal or game, and doesn't fit everything. It takes what it wished for, and refuses a gift exactly when one of the wish's words doesn't fit. The word that it blames is one of those that don't. | Picking out the words of your phrase that it knows. That the caption and the bubble name the blamed word. |
-| A pet can't read your notes | Saving, changing or removing a note leaves every diary, and which pet is out, just as they were. Guesses, doubts, questions, fetches, wishes and a baby's lessons are worked out by rules that are given no notes. | That the pet isn't interrupted, from the same tab or another. |
+| A pet can't read your notes | Saving, changing or removing a note leaves every diary, and which pet is out, just as they were. Guesses, doubts, questions, fetches, wishes and a baby's lessons are worked out by rules that are given no notes. | That the pet isn't interrupted, from the same tab or another, and is just as it was after cheering a note. |
 | A note stays with its word | Saving or removing one changes no other. It follows a renaming, and forgetting removes it exactly when no pet knows the word any more. Nothing else touches it, apart from Start over. | That the form saves what's ticked, and refuses an empty note. Two tabs, and saves from before there were notes. |
 | "Understood" means agreeing on everything | The score counts the things for which the guess and the note give the same three answers, and a word is understood exactly when all do. Every other thing has the right one of the three headings. | That the page shows those scores and pictures. Each pet's "Understands 1 of 2". |
 | The nearest meaning is the best that a pet could do | A note is too subtle exactly when no meaning would be understood. None scores higher than the nearest, and none that a pet prefers scores the same. | That "Settle for that" gives a note for just that meaning, which is checked for all 134. |
 | Putting it right ends in "Understood" | There's an example exactly when a note is neither understood nor too subtle. Whatever is in the diary, adding the true answer to each example comes to an end, with the word understood. | That eight answers are enough after one occasion, which is checked for all 134 meanings and 72 scenes. That the page shows each example, saves your answer, goes on and stops when it should. |
+| Only a word that has just been understood is celebrated | The word that's chosen is the first of the phrase that the pet that's out understands after the change and didn't before. There's none only if no such word is in the phrase. A lesson, an answer, a Forget or a note can't get a word outside its phrase understood. | That each press passes on its own phrase, and the family as it was before. The cheer, the stars and the banner: what they say, where they are, and when they go. |
 
-Three more proofs are about the page's handlers, and rest on Stet's experimental model of a page:
+Five more proofs are about the page's handlers, and rest on Stet's experimental model of a page:
 
 - Start over can't happen without a yes.
 - Forgetting is always preceded by a check for words that it would lose, and by a yes if there are any. That the check reads the right pet's diary is only tested.
 - Changing pets, forgetting, renaming, hatching and starting over each interrupt the pet. That they do so after the change, and that another tab's change to the pets does too, is only tested.
+- A celebration can only follow a lesson, an answer, a Forget or a change of note that went through in this tab. Each check for one starts at most one, for the word that was chosen.
+- Starting a celebration makes no change to the family, so it adds no occasion and changes no score.
 
-interruptions.tests cuts short each way that a pet can speak, by changing pets, forgetting, renaming and starting over, from the same tab and from another. promises.tests plays generated games in two tabs, against a tally of what each pet has heard and which words have notes. household.tests tries each press that saves in a tab that hasn't yet heard of another's change.
+interruptions.tests cuts short each way that a pet can speak, by changing pets, forgetting, renaming and starting over, from the same tab and from another. promises.tests plays generated games in two tabs, against a tally of what each pet has heard and which words have notes. household.tests tries each press that saves in a tab that hasn't yet heard of another's change. celebration.tests plays generated games too, and compares the celebrations with the dictionary's badges. What a screen reader hears is tested from the markup, and hasn't been tried with a real one. Tests see only where the stars end up, so the burst itself was checked by hand.
 
 ## The code
 
 | In site/src/ | What it has |
 |-|-|
-| rules/ | The house, meanings, guessing, the diary, errands, forgetting, renaming, upbringing, notes, correcting and the family. vote.stet, errands_renamed.stet and put_right.stet are only proofs |
+| rules/ | The house, meanings, guessing, the diary, errands, forgetting, renaming, upbringing, notes, correcting, breakthroughs and the family. vote.stet, errands_renamed.stet and put_right.stet are only proofs |
 | household.stet | The saved family |
 | play.stet, prompt.stet | What the person can do, and what the pet is waiting to hear |
+| celebration.stet | Which word is being celebrated, and for how long |
 | acting.stet | The pet's moves, which are only for show |
 | wording.stet, narration.stet | The English |
 | art/, views/ | The SVG drawings, and the page's parts |
 
-It uses Stet's look, tabs, dialogs and icons. It leaves out five parts that might have fitted. The family's words aren't a data_table, because pets that agree share a line, so there are no columns. The family isn't a tree_view, since it's a few portraits with nothing to fold away. The list of 24 things is a plain select and not a combobox, since it's mostly set by clicking the house. A note's things are checkboxes and not a MultiSelect, since they're ticked by their pictures, with nothing to type. There are no toasts, because the strip under the house says what has happened.
+It uses Stet's look, tabs, dialogs and icons. It leaves out five parts that might have fitted. The family's words aren't a data_table, because pets that agree share a line, so there are no columns. The family isn't a tree_view, since it's a few portraits with nothing to fold away. The list of 24 things is a plain select and not a combobox, since it's mostly set by clicking the house. A note's things are checkboxes and not a MultiSelect, since they're ticked by their pictures, with nothing to type. There are no toasts, because the strip under the house says what has happened. Nor is the banner one, since a toast floats over whatever buttons are in its corner, and stays while the pointer is on it.

@@ -33,6 +33,7 @@ claim never uses Family.new except [play.start_over, household.old_store]
 
 // Only a press in this tab can be celebrated, and only once its change has gone through.
 claim never uses celebration.consider except [play.tell, play.forget, play.set_note]
+
 claim before celebration.consider(_, _) {
   household.hear returned _ or household.forget returned _ or household.set_note returned _
 }

@@ -25,6 +25,7 @@ pub fn consider(phrase: [Text], before: Family) -> Text? {
 
   // Celebrating saves nothing, so it can't add an occasion or change a score.
   claim never uses household.change
+  claim never uses household.start_over
 
   word = try breakthrough(phrase, before, household.saved)
   show(word)

@@ -91,7 +91,8 @@ pub fn words_spoken(tab: BrowserTab) -> List<Text> {
   plain.words().list().map(word => Text(word))
 }
 
-// Whether all of it can be seen in a window of this height, and inside a word's page if one is open.
+// Whether all of it can be seen in a window of this height, and inside a word's page if one is
+// open.
 pub fn is_in_view(tab: BrowserTab, target: Str, height: Int) -> Bool {
   var top = 0.0, bottom = F64(height)
   if tab.count(css("dialog")) > 0 {
