@@ -19,7 +19,7 @@ It's written in Stet, whose pages are experimental. It has only been tried in Ch
 - **Celebrate.** However you get a word understood, the pet cheers, with stars and a banner.
 - **Hatch an egg,** under Family. The parent teaches the baby all that it believes. You can go on teaching any pet, and see where their words part company.
 
-The family is saved in the browser, where it outlasts a crash, and its open tabs share it. A press that another tab's change has overtaken doesn't count, and the page says so.
+The family is saved in the browser, where it outlasts a crash, and its open tabs share it. A press that another tab's change has overtaken doesn't count, and the page says so. Start over is the exception, and wipes whatever is there.
 
 ## Notes
 
@@ -57,34 +57,38 @@ All that's saved for a pet is its diary of occasions. For each word, it keeps th
 
 ## The rules, and how they're checked
 
-The rules are in site/src/rules/, prompt.stet and acting.stet, which have no vars or views. The proofs are about calls that return, and they stop where the page begins: that a button hands a rule the right pet, word and scene, and that a view draws the answer, is only tested.
+The rules are in site/src/rules/, prompt.stet and acting.stet, which have no vars or views. Their proofs share three gaps:
+
+- They stop where the page begins. That a button hands a rule the right pet, word and scene, and that the page shows the answer, is only tested.
+- They take what each meaning covers as given. All 134 are tested against their English, and a hand-written account of the house.
+- They say that a rule's answer is right, but mostly not that the rule always finishes.
 
 | Rule | Proved | Only tested |
 |-|-|-|
 | It uses only words it has heard | The dictionary has just the words that were said to the pet. Every word of a wish is one of those, and fits what's wished for. A baby is taught only words that its parent has heard. The pet's moves add no words to those that they're given. | That whichever pet is out has heard every word in its bubble and its question. That's checked after each event of every page test, but not in the released page. |
-| Each guess points to real occasions | A word's clues are exactly the diary's occasions that have that word. Its tied meanings are exactly those that fit an occasion when it was used or agreed to, and have the fewest occasions against them. A meaning that it can think of, and that you use consistently, is never ruled out. | That a word's page lists those occasions. What each meaning covers, which the proofs take as given. All 134 are tested against their English, and a hand-written account of the house. |
-| When two meanings fit equally well, it asks with an example that separates them | Every tie has such an example. The next question is about a word with a tie, and no tie is overlooked. Its example fits one of the tied meanings and not another, and is what the pet is posed with. | That the page shows that example, and saves your answer against it. That a question goes when its tie does. That seven honest answers settle any meaning from any one example. |
-| Renaming every word changes nothing it learns | Renaming a word respells it for every pet, and changes nothing else. It's refused exactly when that spelling is another word of any pet's, so no two words merge. After that, or any renaming that merges no words, the dictionary has the same clues, guesses and doubts in the same order, and gives the same next question. With the same luck, it gives the same fetch and the same wish. | That a baby gets the same lessons. That the Rename form passes on the word and the spelling. Splitting a phrase into words. |
+| Each guess points to real occasions | A guess rests on all the occasions of its word, and no others. Of the meanings that fit a time when the word was used or agreed to, the pet keeps exactly those with the fewest occasions against them. So a meaning that it can think of is never ruled out if every occasion agrees with it. A baby's occasions include its parent's lessons, which can outvote yours. | That a word's page lists those occasions. |
+| When two meanings fit equally well, it asks with an example that separates them | Every tie has such an example. When the pet looks for a question, it finds one exactly when some word has a tie. The example fits one of the tied meanings and not another, and is the thing that the pet holds. | That it looks for one after a lesson or an answer. That the page shows that example, and saves your answer against it. That a question goes when its tie does. That seven honest answers settle any meaning from any one example. |
+| Renaming every word changes nothing it learns | Renaming a word respells it for every pet, and changes nothing else. It's refused exactly when that spelling is another word of any pet's, so no two words merge. After that, or any renaming that merges no words, the dictionary has the same occasions, guesses and doubts in the same order, and gives the same next question. With the same luck, it gives the same fetch and the same wish. | That a baby gets the same lessons. That the Rename form passes on the word and the spelling. Splitting a phrase into words. |
 | Misunderstandings are handed down | A baby ends up sure of exactly its parent's guess, for every word. It learns that from occasions, and not by copying. | That the teaching always finishes, which is checked for all 134 meanings. |
-| Each pet has its own diary | A lesson or an answer adds one occasion for the pet that's out. Apart from Start over, no change to a family loses a pet or alters its parent, and only renaming touches a pet that isn't out. | Saving, and using two tabs. A real crash has only been tried by hand. |
+| Each pet has its own diary | Saving a lesson or an answer adds one occasion, for the pet that's out. Apart from Start over, no change to a family loses a pet or alters its parent, and only renaming touches a pet that isn't out. | That each answer is saved, apart from a no to a whole phrase, which sets the pet trying one word at a time. Keeping the family in the browser, sharing it between tabs, and refusing an overtaken press. A real crash has only been tried by hand. |
 | Forgetting loses just that occasion | The other lessons are kept, and so are the answers about any word that's still known. The answers about a lost word go. A word that wasn't part of the occasion keeps its guess and its doubts. | That each Forget button is for the occasion beside it. |
-| It takes its words literally | No scene fits more of the words that it's sent with than the one that it fetches. It has a wish exactly when it has a word that fits some meal or game, and doesn't fit everything. It takes what it wished for, and refuses a gift exactly when one of the wish's words doesn't fit. The word that it blames is one of those that don't. | Picking out the words of your phrase that it knows. That the caption and the bubble name the blamed word. |
-| A pet can't read your notes | Saving, changing or removing a note leaves every diary, and which pet is out, just as they were. Guesses, doubts, questions, fetches, wishes and a baby's lessons are worked out by rules that are given no notes. | That the pet isn't interrupted, from the same tab or another, and is just as it was after cheering a note. |
+| It takes its words literally | What it fetches fits as many of your words as anything could, going by its guesses. It has a wish exactly when it has a word that fits some meal or game, and doesn't fit everything. It takes what it wished for, and refuses a gift exactly when one of the wish's words doesn't fit. The word that it blames is one of those that don't. | Picking out the words of your phrase that it knows. That the caption and the bubble name the blamed word. |
+| A pet can't read your notes | Saving, changing or removing a note leaves every diary, and which pet is out, just as they were. The rules for its guesses, doubts, own questions, fetches, wishes and a baby's lessons are given no notes. | That the pet isn't interrupted, from the same tab or another, and is just as it was after cheering a note. |
 | A note stays with its word | Saving or removing one changes no other. It follows a renaming, and forgetting removes it exactly when no pet knows the word any more. Nothing else touches it, apart from Start over. | That the form saves what's ticked, and refuses an empty note. Two tabs, and saves from before there were notes. |
 | "Understood" means agreeing on everything | The score counts the things for which the guess and the note give the same three answers, and a word is understood exactly when all do. Every other thing has the right one of the three headings. | That the page shows those scores and pictures. Each pet's "Understands 1 of 2". |
 | The nearest meaning is the best that a pet could do | A note is too subtle exactly when no meaning would be understood. None scores higher than the nearest, and none that a pet prefers scores the same. | That "Settle for that" gives a note for just that meaning, which is checked for all 134. |
 | Putting it right ends in "Understood" | There's an example exactly when a note is neither understood nor too subtle. Whatever is in the diary, adding the true answer to each example comes to an end, with the word understood. | That eight answers are enough after one occasion, which is checked for all 134 meanings and 72 scenes. That the page shows each example, saves your answer, goes on and stops when it should. |
-| Only a word that has just been understood is celebrated | The word that's chosen is the first of the phrase that the pet that's out understands after the change and didn't before. There's none only if no such word is in the phrase. A lesson, an answer, a Forget or a note can't get a word outside its phrase understood. | That each press passes on its own phrase, and the family as it was before. The cheer, the stars and the banner: what they say, where they are, and when they go. |
+| Only a word that has just been understood is celebrated | A word is chosen exactly when the pet that's out understands a word of the phrase that it didn't before. It's the first such word. A lesson, an answer, a Forget or a note can't get a word outside its phrase understood. | That each press passes on its own phrase, and the family as it was before. The cheer, the stars and the banner: what they say, where they are, and when they go. |
 
 Five more proofs are about the page's handlers, and rest on Stet's experimental model of a page:
 
 - Start over can't happen without a yes.
 - Forgetting is always preceded by a check for words that it would lose, and by a yes if there are any. That the check reads the right pet's diary is only tested.
 - Changing pets, forgetting, renaming, hatching and starting over each interrupt the pet. That they do so after the change, and that another tab's change to the pets does too, is only tested.
-- A celebration can only follow a lesson, an answer, a Forget or a change of note that went through in this tab. Each check for one starts at most one, for the word that was chosen.
+- The page looks for a word to celebrate only after a lesson, an answer, a Forget or a change of note in this tab. Each look starts at most one celebration, for the chosen word. That nothing else starts one, and that an overtaken press earns none, is only tested.
 - Starting a celebration makes no change to the family, so it adds no occasion and changes no score.
 
-interruptions.tests cuts short each way that a pet can speak, by changing pets, forgetting, renaming and starting over, from the same tab and from another. promises.tests plays generated games in two tabs, against a tally of what each pet has heard and which words have notes. household.tests tries each press that saves in a tab that hasn't yet heard of another's change. celebration.tests plays generated games too, and compares the celebrations with the dictionary's badges. What a screen reader hears is tested from the markup, and hasn't been tried with a real one. Tests see only where the stars end up, so the burst itself was checked by hand.
+interruptions.tests cuts short each way that a pet can speak, by changing pets, forgetting, renaming and starting over, from the same tab and from another. promises.tests plays generated games in two tabs, against a tally of what each pet has heard and which words have notes. household.tests tries each press that saves, apart from Start over, in a tab that hasn't yet heard of another's change. celebration.tests plays generated games too, and compares the celebrations with the dictionary's badges. What a screen reader hears is tested from the markup, and hasn't been tried with a real one. Tests see only where the stars end up, so the burst itself was checked by hand.
 
 ## The code
 
