@@ -1,7 +1,10 @@
-// A tab hears of another's save a moment late, and the person may click in between.
+// Saving can go wrong in two ways. A tab hears of another's save a moment late, and the person may
+// click in between. Or the device is full.
 import json
-import test_tabs { BrowserTab, css, open_tab, role }
-import ./playing { is_in_view, open_with, question, saved_family, teach, words }
+import test_tabs { BrowserTab, css, open_tab, role, wait }
+import ./playing {
+  card_scores, is_in_view, open_with, question, saved_family, teach, words, write_note,
+}
 import ./rules/helpers { said }
 import ./rules/house { Thing }
 import ./rules/note { Note }
@@ -162,4 +165,41 @@ test "on a phone, the message comes into view for each press that doesn't count"
     expect tab.texts(css(message)) == [apology] and is_in_view(tab, css(message), 500)
     if press == :forget_word { tab.click("Forget") }
   }
+}
+
+fn is_warned(tab: BrowserTab) -> Bool { tab.has_text(css("body"), "couldn't be saved") }
+
+// A word's page has a warning of its own, since it covers the rest.
+fn expect_warning_in_view(tab: BrowserTab, height: Int) {
+  front = if tab.count(css("dialog")) > 0 { "dialog" } else { "main >" }
+  warning = css("{front} .unsaved[role=alert]")
+  expect is_warned(tab) and not tab.is_visible("Dismiss") and tab.count(css(".unsaved button")) == 0
+  expect tab.has_text(warning, "make room") and is_in_view(tab, warning, height)
+
+  space = tab.bounding_box(warning)
+  buttons = tab.bounding_boxes(css("{front} * :is(button, [role=button], input, select)"))
+  expect buttons.all(button => not button.overlaps(space))
+}
+
+test "on a full device, a warning stays until the lessons and the note are saved" {
+  tab = open_tab("/")
+  tab.resize(390, 700)
+  teach(tab, "dax", "Feed", "blue bowl of kibble")
+  expect not is_warned(tab)
+  tab.set_storage_full(true)
+  teach(tab, "nom", "Feed", "red apple")
+  expect_warning_in_view(tab, 700)
+  tab.press("escape")
+  wait(1m)
+  expect_warning_in_view(tab, 700)
+
+  write_note(tab, "dax", [:kibble], "only eating")
+  expect_warning_in_view(tab, 700)
+  tab.click("Close")
+  tab.set_storage_full(false)
+  expect is_warned(tab)
+  teach(tab, "zib", "Point", "red ball")
+  expect not is_warned(tab)
+  tab.reload()
+  expect words(tab) == ["zib", "nom", "dax"] and card_scores(tab) == ["Agrees on 20 of 24"]
 }
