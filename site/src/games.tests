@@ -122,7 +122,7 @@ fn rename(tab: BrowserTab, from: Text, to: Text, edit tally: Tally) {
   tab.click("Rename")
 
   is_taken = from != to and tally.pets.any(heard => heard.has(to))
-  expect tab.is_visible(role(:alert)) == is_taken
+  expect tab.is_visible(css("dialog form [role=alert]")) == is_taken
   if not is_taken {
     tally.pets = tally.pets.map(heard => heard.map(word => if word == from { to } else { word }))
     tally.noted = tally.noted.map(word => if word == from { to } else { word })

@@ -2,6 +2,7 @@
 // click in between. Or the device is full.
 import json
 import test_tabs { BrowserTab, css, open_tab, role, wait }
+import ./games { Move, Tally, make }
 import ./playing {
   card_scores, is_in_view, open_with, question, saved_family, teach, words, write_note,
 }
@@ -202,4 +203,55 @@ test "on a full device, a warning stays until the lessons and the note are saved
   expect not is_warned(tab)
   tab.reload()
   expect words(tab) == ["zib", "nom", "dax"] and card_scores(tab) == ["Agrees on 20 of 24"]
+}
+
+test "the warning comes into view for each press that isn't saved, and not only the first" {
+  set_time_limit(120s)
+  (width, height) = each((320, 480), (700, 320), (1280, 720))
+  press = each(Press.all.map(it => some(it)) + [none])
+  tab = open_with(on_screen())
+  tab.resize(width, height)
+  tab.set_storage_full(true)
+  if each(false, true) { teach(tab, "gorp", "Point", "red boot") }
+  if press is some(it) {
+    tab.click(get_ready(it, tab))
+  } else {
+    for button in ["Family", "Start over", "Say goodbye"] { tab.click(button) }
+  }
+
+  wait(1s)
+  expect_warning_in_view(tab, height)
+}
+
+data Turn { move: Move, is_full: Bool }
+type Game = List<Turn> where it.size <= 4
+
+fn after_reload(tab: BrowserTab) -> Family {
+  if tab.stored(:unsent, "family") is none { Family() } else { saved_family(tab) }
+}
+
+// The same game is played on a device that always has room, which shows what should be saved.
+test "whatever happens, a tab warns exactly while a reload would lose something" (
+  game: Game,
+  is_new: Bool,
+) {
+  set_time_limit(120s)
+  (tab, roomy) = (open_tab("/"), open_tab("/", browser: "roomy"))
+  var tally = Tally {}, roomy_tally = Tally {}
+  opening: List<Turn> = if is_new {
+    []
+  } else {
+    [Turn { move: :say(0, 1, :point, :red_ball), is_full: false }]
+  }
+
+  for turn in opening + game {
+    // A fetch is partly luck, and a reload is meant to lose what isn't saved.
+    if turn.move is :fetch(..) | :reload { continue }
+    tab.set_storage_full(turn.is_full)
+    make(turn.move, tab, ["nom", "wug", "zib", "dax"], edit tally)
+    make(turn.move, roomy, ["nom", "wug", "zib", "dax"], edit roomy_tally)
+    wait(4s)
+    expect is_warned(tab) == (after_reload(tab) != after_reload(roomy))
+    expect not tab.is_visible("Dismiss") and not is_warned(roomy)
+  }
 }
