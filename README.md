@@ -21,6 +21,8 @@ It's written in Stet, whose pages are experimental. It has only been tried in Ch
 
 The family is saved in the browser, where it outlasts a crash, and its open tabs share it. A press that another tab's change has overtaken doesn't count, and the page says so. Start over is the exception, and wipes whatever is there.
 
+A tab shows a warning for just as long as it has changes that it couldn't save. It can't be dismissed, and covers no button. It's above the house, and above the score on a word's page. It comes into view after each press whose change isn't saved, and when a word's page opens, even if that leaves no room for a score or a banner.
+
 ## Notes
 
 - A word has one note for the whole family, with at least one thing in it. It follows a renaming, lasts while any pet knows the word, and is saved like a lesson.

@@ -12,6 +12,7 @@ import ./views/family_album { FamilyAlbum }
 import ./views/overtaken_note { OvertakenNote }
 import ./views/stage { Stage }
 import ./views/talk_bar { TalkBar }
+import ./views/unsaved_warning { UnsavedWarning }
 
 // No handler can wipe the family without asking.
 claim before household.start_over() { dialog.confirm returned true }
@@ -52,6 +53,7 @@ view Page() {
       </p>
     }
     <OvertakenNote id="overtaken"/>
+    <UnsavedWarning id="unsaved"/>
     <section class="play" aria-label="Play">
       <Stage picked={edit @picked}/>
       <Conversation picked={@picked}/>

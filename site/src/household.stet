@@ -1,4 +1,5 @@
 // The family that's saved in this browser, and what follows from it.
+import json
 import storage
 import ./rules/diary { Entry, Occasion, without_repeats }
 import ./rules/family { Family, pet_name }
@@ -11,11 +12,16 @@ pub var outside_changes = 0
 pub var outside_pet_changes = 0
 
 // Earlier versions saved here. That family stands in until its next change is saved in `store`.
-live old_store = storage.slot("family", Family())
+live old_store = storage.slot("family", Family(), shows_notice: false)
 
 // Of the browser's areas, only `:unsent` outlasts a crash.
-live store =
-  storage.slot("family", @old_store.value, area: :unsent, on.outside_change: hear_outside_change())
+live store = storage.slot(
+  "family",
+  @old_store.value,
+  area: :unsent,
+  shows_notice: false,
+  on.outside_change: hear_outside_change(),
+)
 
 pub live is_unreadable = @store.is_unreadable or (@store.found is none and @old_store.is_unreadable)
 pub live saved = @store.value
@@ -57,6 +63,24 @@ pub fn note_overtaken() {
   @times_overtaken += 1
 }
 
+// Counts the presses that have changed the family since it was last as it is on the device.
+pub var unsaved_presses = 0
+pub live has_unsaved_changes = @store.has_failed and @unsaved_presses > 0
+
+// A save can fail with nothing to lose, as when a new pet's only lesson has been forgotten again.
+fn check_save(before: Family) {
+  if not @store.has_failed or @saved == family_on_device() {
+    @unsaved_presses = 0
+  } else if @saved != before {
+    @unsaved_presses += 1
+  }
+}
+
+fn family_on_device() -> Family? {
+  text = Storage.get(:unsent, "family") else return @old_store.value
+  json.try_decode<Family>(text)
+}
+
 // A press is about the pet, the words and the occasions that were on the screen. In any other
 // family, it could reach the wrong ones.
 fn change<R: Owned>(make_change: pure fn(edit Family) -> R) -> R {
@@ -71,6 +95,7 @@ fn change<R: Owned>(make_change: pure fn(edit Family) -> R) -> R {
   }
 
   @last_seen = (@pets, @visiting)
+  check_save(shown)
   outcome
 }
 
@@ -82,8 +107,10 @@ pub fn rename(from: Text, to: Text) -> Bool { change(it => it.rename(from, to)) 
 pub fn set_note(word: Text, note: Note?) { change(it => it.set_note(word, note)) }
 
 pub fn start_over() {
+  shown = copy @store.value
   @was_overtaken = false
   @old_store.set(Family())
   @store.set(Family())
   @last_seen = (@pets, @visiting)
+  check_save(shown)
 }

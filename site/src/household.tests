@@ -6,7 +6,7 @@ import ./games { Move, Tally, make }
 import ./playing {
   card_scores, is_in_view, open_with, question, saved_family, teach, words, write_note,
 }
-import ./rules/helpers { said }
+import ./rules/helpers { foods, said }
 import ./rules/house { Thing }
 import ./rules/note { Note }
 
@@ -254,4 +254,40 @@ test "whatever happens, a tab warns exactly while a reload would lose something"
     expect is_warned(tab) == (after_reload(tab) != after_reload(roomy))
     expect not tab.is_visible("Dismiss") and not is_warned(roomy)
   }
+}
+
+test "a failed save that loses nothing isn't warned of" {
+  tab = open_tab("/")
+  tab.set_storage_full(true)
+  for button in ["Family", "Play with Pip", "Start over", "Say goodbye", "Pip's dictionary"] {
+    tab.click(button)
+    expect not is_warned(tab)
+  }
+
+  teach(tab, "nom", "Feed", "red apple")
+  expect is_warned(tab)
+  for button in [role(:button, "nom"), "Forget", "Forget it"] { tab.click(button) }
+  expect not is_warned(tab)
+}
+
+test "on a phone, the warning leaves a score, a banner and a refused spelling in view" {
+  set_time_limit(120s)
+  tab = open_tab("/")
+  tab.resize(320, 480)
+  tab.set_storage_full(true)
+  teach(tab, "nom dax", "Feed", "blue bowl of kibble")
+  write_note(tab, "nom", foods, "only eating")
+  for _ in 0..2 {
+    expect_warning_in_view(tab, 480)
+    expect is_in_view(tab, css("dialog .score"), 480) and is_in_view(tab, "Put Pip right", 480)
+    tab.click("Save note")
+  }
+
+  tab.type("New spelling", "dax")
+  tab.click("Rename")
+  expect is_in_view(tab, css("dialog form [role=alert]"), 480)
+  tab.click("Close")
+  teach(tab, "nom", "Feed", "red apple")
+  expect_warning_in_view(tab, 480)
+  expect is_in_view(tab, css(".banner"), 480)
 }

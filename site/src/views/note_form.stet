@@ -6,6 +6,7 @@ import ../rules/house { Scene, Thing }
 import ../rules/meaning { Meaning }
 import ../rules/note { Doing, Note }
 import ./score { Score }
+import ./unsaved_warning { UnsavedWarning }
 import ./verdict { Verdict }
 
 // Unlike a note, this may have nothing in it.
@@ -37,13 +38,15 @@ pub view NoteForm(word: Text, guess: Meaning, on.put_right: Note) {
     if meant is not none { show_score() }
   }
 
-  // The score comes last, so that it wins if there isn't room for all of the verdict too.
+  // The score and any warning come last, so that they win if there isn't room for all of the
+  // verdict too.
   action show_score() {
     restart if running
 
     await next_draw()
     Window.scroll_into_view("verdict")
     Window.scroll_into_view("note-score")
+    if household.has_unsaved_changes { Window.scroll_into_view("unsaved-on-page") }
   }
 
   fn submit() {
@@ -95,6 +98,8 @@ pub view NoteForm(word: Text, guess: Meaning, on.put_right: Note) {
       }
     </div>
   </form>
+  // It's beside the score, so that a press can bring both into view.
+  <UnsavedWarning id="unsaved-on-page"/>
   <div id="note-score" role="status"><Score word={word} guess={guess}/></div>
   if @note is some(note) {
     <Verdict note={note} guess={guess} on.settle={keep(value)} on.put_right={on.put_right(note)}/>
