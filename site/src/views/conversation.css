@@ -22,6 +22,7 @@ p { margin: 0 }
 .answers { display: flex; gap: 0.35rem; margin-left: auto }
 .yes, .no { min-width: 3.75rem; color: var(--ink); font-weight: 700 }
 .yes { background: #a9e6b0 }
+.give { white-space: normal }
 .no { background: #ffc4bd }
 .yes:hover, .no:hover { filter: brightness(0.95) }
 
@@ -29,4 +30,5 @@ p { margin: 0 }
   .conversation { --picture-size: 3.25rem; --portrait-size: 3.25rem; min-height: 11rem; align-content: center }
   .answers { flex-basis: 100% }
   .answers button { flex: 1 }
+  .answers .give + button { flex: none }
 }

@@ -75,7 +75,7 @@ view Wishing(wish: Wish, picked: Thing) {
     <p class="hint">"Pick the thing that you think it means."</p>
   </div>
   <div class="answers">
-    <button class="yes" on.click={play.offer(picked)}>"Give the {picked.label}"</button>
+    <button class="yes give" on.click={play.offer(picked)}>"Give the {picked.label}"</button>
     <button class="ghost" on.click={play.dismiss()}>"Later"</button>
   </div>
 }
