@@ -1,6 +1,6 @@
 // While a wish waits, the person has to be able to see the things, and to read the buttons.
 import test_tabs { BrowserTab, css, open_tab, wait }
-import ./playing { caption, held, question, teach, write_note }
+import ./playing { caption, give, held, question, teach, write_note }
 import ./rules/house { Thing }
 
 with test_tabs
@@ -11,11 +11,11 @@ test "on a phone, all of Give's label is on its button, and tapping its end give
   teach(tab, "nom", "Feed", "blue bowl of kibble")
   tab.click("What do you want?")
   expect question(tab) == "Pip is hungry, and asks for “nom”."
-  give = "Give the blue bowl of kibble"
-  expect not tab.overflows_horizontally(give)
+  label = "Give the blue bowl of kibble"
+  expect not tab.overflows_horizontally(label)
 
-  button = tab.bounding_box(give)
-  tab.point_at(give, button.width - 16.0, button.height / 2.0)
+  button = tab.bounding_box(label)
+  tab.point_at(label, button.width - 16.0, button.height / 2.0)
   tab.pointer_down()
   tab.pointer_up()
   wait(2s)
@@ -63,4 +63,39 @@ test "so are all the other buttons, even with the longest word" {
   expect_buttons_fit(tab, "aside")
   tab.click("Family")
   expect_buttons_fit(tab, "aside")
+}
+
+// What it wishes for is luck.
+fn ask_until(tab: BrowserTab, words: [Text]) {
+  for _ in 0..100 {
+    tab.click("What do you want?")
+    asked = question(tab)
+    if words.all(word => asked.contains(word)) { return }
+  }
+
+  panic("it never wished with all of those words")
+}
+
+fn expect_things_in_sight(tab: BrowserTab) {
+  (bubble, stage) = (tab.bounding_box(css(".said")), tab.bounding_box(css(".stage")))
+  things = tab.bounding_boxes(css(".pickable"))
+  expect things.size == 24 and things.all(thing => not thing.overlaps(bubble))
+  expect stage.x <= bubble.x and bubble.x + bubble.width <= stage.x + stage.width
+  expect stage.y <= bubble.y and bubble.y + bubble.height <= stage.y + stage.height
+}
+
+test "a wish's bubble doesn't hide the thing that's wished for" {
+  set_time_limit(120s)
+  tab = open_tab("/")
+  for thing in ["duck", "apple", "bear"] { teach(tab, "snugglewumpus", "Point", "yellow {thing}") }
+  for color in ["yellow", "red", "blue"] { teach(tab, "bouncy", "Point", "{color} ball") }
+  ask_until(tab, ["bouncy", "snugglewumpus"])
+  for width in [1280, 320, 390] {
+    tab.resize(width, 700)
+    expect_things_in_sight(tab)
+    expect tab.texts(css(".question b")) == ["“bouncy snugglewumpus”"]
+  }
+
+  give(tab, "yellow ball")
+  expect caption(tab) == "The yellow ball! That's just what Pip wanted."
 }
