@@ -1,6 +1,8 @@
 // While a wish waits, the person has to be able to see the things, and to read the buttons.
 import test_tabs { BrowserTab, css, open_tab, wait }
-import ./playing { caption, give, held, question, teach, write_note }
+import ./playing { caption, give, held, open_with, pet_says, question, teach, write_note }
+import ./rules/family { Family }
+import ./rules/helpers { said }
 import ./rules/house { Thing }
 
 with test_tabs
@@ -98,4 +100,38 @@ test "a wish's bubble doesn't hide the thing that's wished for" {
 
   give(tab, "yellow ball")
   expect caption(tab) == "The yellow ball! That's just what Pip wanted."
+}
+
+test "no bubble covers a thing while a wish waits, through a wrong gift and a celebration too" {
+  set_time_limit(120s)
+  (letter, length) = each(("w", 0), ("w", 15), ("🐕", 15))
+  words: List<Text> = ["1", "2", "3"].map(end => letter.repeat(length) + end)
+
+  // Only the cup of pencils is blue, big and spotty, and it takes all three words to say so.
+  var family = Family()
+  for thing in Thing.all {
+    for at, fits in [thing.color == :blue, thing.bulk == :big, thing.is_spotty] {
+      if fits { family.hear(said(words[at], :point, thing)) }
+    }
+  }
+
+  tab = open_with(family)
+  ask_until(tab, words)
+  wish = pet_says(tab).replace("!", "")
+  expect wish.words().list().size == 3
+  for width in widths {
+    tab.resize(width, 700)
+    expect_things_in_sight(tab)
+    expect tab.texts(css(".question b")) == ["“{wish}”"]
+    expect not tab.overflows_horizontally(css(".conversation"))
+    give(tab, "green apple")
+    expect_things_in_sight(tab)
+    wait(3s)
+  }
+
+  tab.resize(320, 700)
+  write_note(tab, words[0], Thing.all.filter(thing => thing.color == :blue), "whatever we do")
+  tab.click("Close")
+  expect pet_says(tab) == "{words[0]}!"
+  expect_things_in_sight(tab)
 }
