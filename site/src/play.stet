@@ -17,6 +17,9 @@ pub var prompt = Prompt.nothing
 // The prompt that's showing, or that will be once the pet has stopped moving.
 var intent = Prompt.nothing
 
+// This stays true while a wrong gift is being refused.
+pub live is_wishing = @intent is :wishing(_)
+
 // How far the pet has got in acting out its beats.
 var acted = Pose {}
 

@@ -33,6 +33,33 @@
 .heard { color: white; background: var(--ink) }
 .said { bottom: 5.5%; left: 56%; border-bottom-left-radius: 0.1em }
 
+/* The person has to pick a thing, so this keeps to the empty lawn, left of the rug and below the
+   kitchen. That has room for one line on a phone, and otherwise for two. */
+.said.on-lawn {
+  right: 60%;
+  bottom: 1cqi;
+  left: auto;
+  max-width: 39%;
+  max-height: 10cqi;
+  overflow: hidden;
+  border-radius: 0.9em 0.9em 0.1em;
+  font-size: clamp(3cqi, 0.9rem, 4.8cqi);
+}
+
+/* The padding is for italics, which lean out of their line. */
+.on-lawn span {
+  display: block;
+  margin-inline: -0.25em;
+  padding-inline: 0.25em;
+  overflow: hidden;
+  white-space: nowrap;
+  text-overflow: ellipsis;
+}
+
+@container (min-width: 30rem) {
+  .on-lawn span { display: -webkit-box; -webkit-box-orient: vertical; -webkit-line-clamp: 2; white-space: normal }
+}
+
 .tail {
   position: absolute;
   bottom: -0.3em;

@@ -26,7 +26,9 @@ pub view Stage(edit picked: Thing) {
       <Heard words={play.pose.hears} place={play.pose.beside.map(spot) else rug}/>
     }
     if not play.pose.says.is_empty() {
-      <p class="bubble said" key={play.pose.bubble()}>{play.pose.bubble()}</p>
+      <p class="bubble said" class.on-lawn={play.is_wishing} key={play.pose.bubble()}>
+        <span>{play.pose.bubble()}</span>
+      </p>
     }
   </div>
 }
