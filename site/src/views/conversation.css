@@ -22,7 +22,7 @@ p { margin: 0 }
 .answers { display: flex; gap: 0.35rem; margin-left: auto }
 .yes, .no { min-width: 3.75rem; color: var(--ink); font-weight: 700 }
 .yes { background: #a9e6b0 }
-.give { white-space: normal }
+.give { padding-block: 0.25rem; white-space: normal }
 .no { background: #ffc4bd }
 .yes:hover, .no:hover { filter: brightness(0.95) }
 
