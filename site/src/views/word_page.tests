@@ -1,9 +1,10 @@
-import test_tabs { css, open_tab, role, wait }
+import test_tabs { BrowserTab, css, open_tab, role, wait }
 import ../playing {
-  caption, guesses, hatch, open_with, pet_says, question, saved_family, teach, teach_dinner, words,
+  caption, card_scores, guesses, hatch, open_with, pet_says, question, saved_family, teach,
+  teach_dinner, words, write_note,
 }
 import ../rules/family { Family }
-import ../rules/helpers { said, told }
+import ../rules/helpers { foods, said, told }
 
 with test_tabs
 
@@ -202,6 +203,45 @@ test "it asks before losing a word altogether, and the page doesn't come back" {
   expect words(tab).is_empty() and question(tab) == "" and pet_says(tab) == ""
   teach(tab, "wug", "Point", "red ball")
   expect not tab.is_visible(css(".belief"))
+}
+
+fn noted_kibble() -> BrowserTab {
+  tab = open_tab("/")
+  teach(tab, "nom", "Feed", "blue bowl of kibble")
+  write_note(tab, "nom", foods, "only eating")
+  tab.click("Close")
+  tab
+}
+
+fn confirmation(tab: BrowserTab) -> Text { tab.texts(css("[role=alertdialog] p")).join("") }
+
+const loses_word = "That's the only time it was said, so Pip will lose it altogether."
+
+test "it says so if a note would go too, and Cancel keeps both" {
+  tab = noted_kibble()
+  before = saved_family(tab)
+  tab.click(role(:button, "nom"))
+  tab.click("Forget")
+  expect confirmation(tab) == "{loses_word} Your note for “nom” will go too."
+  tab.click("Cancel")
+  expect saved_family(tab) == before
+  tab.click("Forget")
+  tab.click("Forget it")
+  expect saved_family(tab) == Family()
+}
+
+test "it says nothing of a note that another pet's word keeps" {
+  tab = noted_kibble()
+  hatch(tab)
+  for button in ["Play with Pip", "Pip's dictionary", role(:button, "nom"), "Forget"] {
+    tab.click(button)
+  }
+
+  expect confirmation(tab) == loses_word
+  tab.click("Forget it")
+  expect words(tab).is_empty()
+  for button in ["Family", "Play with Moss", "Moss's dictionary"] { tab.click(button) }
+  expect words(tab) == ["nom"] and card_scores(tab) == ["Agrees on 14 of 24"]
 }
 
 test "a confirmation that another tab has overtaken forgets nothing else" {
