@@ -1,3 +1,4 @@
+import json
 import test_tabs { BrowserTab, css, open_tab, role, wait }
 import ../playing {
   caption, card_scores, guesses, hatch, open_with, pet_says, question, saved_family, teach,
@@ -5,6 +6,7 @@ import ../playing {
 }
 import ../rules/family { Family }
 import ../rules/helpers { foods, said, told }
+import ../rules/note { Note }
 
 with test_tabs
 
@@ -242,6 +244,47 @@ test "it says nothing of a note that another pet's word keeps" {
   expect words(tab).is_empty()
   for button in ["Family", "Play with Moss", "Moss's dictionary"] { tab.click(button) }
   expect words(tab) == ["nom"] and card_scores(tab) == ["Agrees on 14 of 24"]
+}
+
+type AlsoSaid = nowhere | to_this_pet | to_another_pet
+
+test "the notes that a Forget removes are just those that it has named first" {
+  var family = Family()
+  family.hatch()
+  family.hear(said("nom wug", :feed, :kibble))
+  phrase: List<Text> = ["nom", "wug"]
+  for word in phrase {
+    also = each(AlsoSaid.all)
+    if also == :to_another_pet { family.visit(0) }
+    if also != :nowhere { family.hear(said(word, :point, :milk)) }
+    family.visit(1)
+    if each(false, true) {
+      family.set_note(word, Note { things: foods, doing: :eating })
+    }
+  }
+
+  tab = open_with(family)
+  tab.click(role(:button, "wug"))
+  tab.click(css(".occasions li:first-child button"))
+  warning = confirmation(tab)
+  if tab.is_visible("Forget it") { tab.click("Forget it") }
+  gone = phrase.filter(word => family.notes.has(word) and not saved_family(tab).notes.has(word))
+  expect phrase.filter(word => warning.contains("“{word}”")) == gone
+  expect warning.contains("note") == not gone.is_empty()
+}
+
+test "a note that's saved while the confirmation is open isn't lost unannounced" {
+  var family = Family()
+  family.hear(said("nom", :feed, :kibble))
+  tab = open_with(family)
+  tab.click(role(:button, "nom"))
+  tab.click("Forget")
+  family.set_note("nom", Note { things: foods, doing: :eating })
+  tab.store(:unsent, "family", json.encode(family), is_heard: each(true, false))
+  tab.click("Forget it")
+  expect saved_family(tab) == family
+  tab.click("Forget")
+  expect confirmation(tab).contains("note for “nom”")
 }
 
 test "a confirmation that another tab has overtaken forgets nothing else" {
