@@ -45,7 +45,7 @@ A tab shows a warning for just as long as it has changes that it couldn't save. 
 
 - A pet keeps its guess when its only example is refused, and may fetch the same thing again. Show it another example, put it right, or make it forget.
 - There's no download. The browser has the only copy of a family, and the page can't recover a save that it can't read.
-- Forget has no undo. It asks first only if a word would be lost altogether, and it removes the occasion for every word of the phrase.
+- Forget has no undo. It asks first only if a word would be lost altogether, and then names each word whose note would go too. It removes the occasion for every word of the phrase.
 - Capitals don't follow German or Turkish rules, so "Straße" and "STRASSE" are two words, as are "İpek" and "ipek".
 - A release from before there were notes drops them when it saves, so reload any tab that still has one open.
 
@@ -76,16 +76,17 @@ The rules are in site/src/rules/, prompt.stet and acting.stet, which have no var
 | Forgetting loses just that occasion | The other lessons are kept, and so are the answers about any word that's still known. The answers about a lost word go. A word that wasn't part of the occasion keeps its guess and its doubts. | That each Forget button is for the occasion beside it. |
 | It takes its words literally | What it fetches fits as many of your words as anything could, going by its guesses. It has a wish exactly when it has a word that fits some meal or game, and doesn't fit everything. It takes what it wished for, and refuses a gift exactly when one of the wish's words doesn't fit. The word that it blames is one of those that don't. | Picking out the words of your phrase that it knows. That the caption and the bubble name the blamed word. |
 | A pet can't read your notes | Saving, changing or removing a note leaves every diary, and which pet is out, just as they were. The rules for its guesses, doubts, own questions, fetches, wishes and a baby's lessons are given no notes. | That the pet isn't interrupted, from the same tab or another, and is just as it was after cheering a note. |
-| A note stays with its word | Saving or removing one changes no other. It follows a renaming, and forgetting removes it exactly when no pet knows the word any more. Nothing else touches it, apart from Start over. | That the form saves what's ticked, and refuses an empty note. Two tabs, and saves from before there were notes. |
+| A note stays with its word | Saving or removing one changes no other. It follows a renaming, and forgetting removes it exactly when no pet knows the word any more. The notes that a Forget is reckoned to cost are exactly those that it removes. Nothing else touches it, apart from Start over. | That the form saves what's ticked, and refuses an empty note. Two tabs, and saves from before there were notes. |
 | "Understood" means agreeing on everything | The score counts the things for which the guess and the note give the same three answers, and a word is understood exactly when all do. Every other thing has the right one of the three headings. | That the page shows those scores and pictures. Each pet's "Understands 1 of 2". |
 | The nearest meaning is the best that a pet could do | A note is too subtle exactly when no meaning would be understood. None scores higher than the nearest, and none that a pet prefers scores the same. | That "Settle for that" gives a note for just that meaning, which is checked for all 134. |
 | Putting it right ends in "Understood" | There's an example exactly when a note is neither understood nor too subtle. Whatever is in the diary, adding the true answer to each example comes to an end, with the word understood. | That eight answers are enough after one occasion, which is checked for all 134 meanings and 72 scenes. That the page shows each example, saves your answer, goes on and stops when it should. |
 | Only a word that has just been understood is celebrated | A word is chosen exactly when the pet that's out understands a word of the phrase that it didn't before. It's the first such word. A lesson, an answer, a Forget or a note can't get a word outside its phrase understood. | That each press passes on its own phrase, and the family as it was before. The cheer, the stars and the banner: what they say, where they are, and when they go. |
 
-Five more proofs are about the page's handlers, and rest on Stet's experimental model of a page:
+Six more proofs are about the page's handlers, and rest on Stet's experimental model of a page:
 
 - Start over can't happen without a yes.
 - Forgetting is always preceded by a check for words that it would lose, and by a yes if there are any. That the check reads the right pet's diary is only tested.
+- It's also preceded by a check for notes that it would remove. If there are any, it needs a yes to the message that was made from that list. That the check reads the family that's on the screen, and that the message names each word, is only tested.
 - Changing pets, forgetting, renaming, hatching and starting over each interrupt the pet. That they do so after the change, and that another tab's change to the pets does too, is only tested.
 - The page looks for a word to celebrate only after a lesson, an answer, a Forget or a change of note in this tab. Each look starts at most one celebration, for the chosen word. That nothing else starts one, and that an overtaken press earns none, is only tested.
 - Starting a celebration makes no change to the family, so it adds no occasion and changes no score.

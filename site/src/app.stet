@@ -13,6 +13,7 @@ import ./views/overtaken_note { OvertakenNote }
 import ./views/stage { Stage }
 import ./views/talk_bar { TalkBar }
 import ./views/unsaved_warning { UnsavedWarning }
+import ./wording
 
 // No handler can wipe the family without asking.
 claim before household.start_over() { dialog.confirm returned true }
@@ -21,6 +22,15 @@ claim before household.start_over() { dialog.confirm returned true }
 claim before play.forget(occasion) {
   any forgetting.words_resting_on(_, checked) returned lost {
     checked == occasion and (lost.is_empty() or dialog.confirm returned true)
+  }
+}
+
+// Nor can a Forget remove a note, unless the person has said yes to a message that names it.
+claim before play.forget(occasion) {
+  any Family.notes_resting_on(_, checked) returned noted {
+    checked == occasion and (noted.is_empty() or any wording.loss_text(_, named) returned message {
+      named == noted and dialog.confirm(detail: message) returned true
+    })
   }
 }
 

@@ -63,6 +63,15 @@ pub fn score_text(note: Note, guess: Meaning) -> Text {
   "Agrees on {note.score(guess)} of {full_score}"
 }
 
+// What a Forget would cost, where `noted` has the words whose notes would go.
+pub fn loss_text(name: Str, noted: [Text]) -> Text {
+  word_goes = "That's the only time it was said, so {name} will lose it altogether."
+  var named = noted.map(word => quoted([word]))
+  last = named.pop() else return word_goes
+  if named.is_empty() { return "{word_goes} Your note for {last} will go too." }
+  "{word_goes} Your notes for {named.join(", ")} and {last} will go too."
+}
+
 pub fn occasion_text(occasion: Occasion, parent_name: Str) -> Text {
   who = if occasion.teacher == :you { "You" } else { parent_name }
   (words, scene) = (quoted(occasion.words), occasion.scene)

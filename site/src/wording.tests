@@ -89,3 +89,6 @@ test "a scene's English says what's being done" {
   expect ways.map(doing_text)
     == ["holds up the red apple", "nibbles the red apple", "plays with the red apple"]
 }
+
+expect loss_text("Moss", ["nom", "wug", "zib"])
+  .ends_with("so Moss will lose it altogether. Your notes for “nom”, “wug” and “zib” will go too.")

@@ -1,7 +1,7 @@
 // The pets and the person's notes, which are all that's saved.
 import json { Json }
 import ./diary { Occasion, dictionary, has_heard }
-import ./forgetting { without }
+import ./forgetting { without, words_resting_on }
 import ./note { Note }
 import ./renaming {
   Renaming, is_respelled, is_translation, one_new_spelling, renamed, spelling_after,
@@ -68,8 +68,21 @@ pub fn Family.forget(edit self, occasion: Int) {
     @notes.get(word) == if is_known(@pets, word) { (old @notes).get(word) } else { none }
   }
 
+  // A note goes exactly when the person could have been told that it would.
+  claim every word: Text {
+    (old self).notes_resting_on(occasion).has(word)
+      == ((old @notes).has(word) and not @notes.has(word))
+  }
+
   @pets[@visiting].diary = without(@pet().diary, occasion)
   @notes.retain((word, _) => is_known(@pets, word))
+}
+
+// The words whose notes would go if the pet that's out forgot this occasion.
+pub fn Family.notes_resting_on(self, occasion: Int) -> List<Text> {
+  (elder, younger) = (@pets[..@visiting], @pets[@visiting + 1..])
+  words_resting_on(@pet().diary, occasion)
+    .filter(word => @notes.has(word) and not is_known(elder, word) and not is_known(younger, word))
 }
 
 // Saves a word's note, or removes it if `note` is none. A word that no pet knows can't have one.

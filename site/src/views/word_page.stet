@@ -9,7 +9,7 @@ import ../rules/forgetting { words_resting_on }
 import ../rules/guess { Clue, agrees }
 import ../rules/meaning { Meaning }
 import ../rules/phrase { read_phrase }
-import ../wording { meaning_text, occasion_text, quoted }
+import ../wording { loss_text, meaning_text, occasion_text, quoted }
 import ./dictionary { Pictures }
 import ./fanfare { Fanfare }
 import ./note_form { NoteForm }
@@ -95,8 +95,9 @@ action ask_to_forget(occasion: Int) {
 
   changes_seen = household.outside_changes
   lost = words_resting_on(household.occasions, occasion)
-  if not lost.is_empty() {
-    detail = "That's the only time it was said, so {household.name} will lose it altogether."
+  noted = household.saved.notes_resting_on(occasion)
+  if not lost.is_empty() or not noted.is_empty() {
+    detail = loss_text(household.name, noted)
     if not await dialog.confirm(
       "Forget {quoted(lost)}?",
       detail,
