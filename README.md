@@ -11,7 +11,7 @@ It's written in Stet, whose pages are experimental. It has only been tried in Ch
 ## How to play
 
 - **Teach.** Pick a thing, type a phrase of up to six words, and press Point, Feed or Play. Enter repeats the last button. Capitals and punctuation make no difference, apart from a hyphen or an apostrophe inside a word.
-- **Answer.** When the pet is torn between meanings, it brings you an example. Say yes or no, or just carry on.
+- **Answer.** When the pet is torn between meanings, it brings you an example. Say yes or no, or just carry on. It cheers an answer that leaves it sure, unless that goes against a guess that it keeps.
 - **Try it out.** "Fetch it" sends the pet after your phrase. "What do you want?" has it ask for something, which it also does if it's left alone for half a minute with no question waiting. Pick the thing and press Give, whose label wraps if it has to. While a wish waits, the pet's bubble keeps to the lawn and covers no thing. It may be cut short there, but the strip under the house has the whole wish.
 - **Read its dictionary.** Each word shows everything that the pet thinks it covers. Open one to see the occasions behind the guess, to make the pet forget one, or to respell the word.
 - **Say what you meant,** on a word's page. Tick the things, choose "whatever we do", "only eating" or "only playing", and save. The page then scores the pet's guess, and pictures where it's wrong.
