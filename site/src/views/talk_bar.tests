@@ -1,0 +1,38 @@
+import json
+import test_tabs { BrowserTab, css, open_tab, role }
+import ../playing { saved_family, teach, words }
+import ../rules/helpers { said }
+
+with test_tabs
+
+fn rename(tab: BrowserTab, from: Str, to: Str) {
+  tab.click(role(:button, from))
+  tab.type("New spelling", to)
+  tab.click("Rename")
+  tab.click("Close")
+}
+
+test "a renamed word is respelled in the box, so the next lesson doesn't bring it back" {
+  tab = open_tab("/")
+  teach(tab, "Nom, dax nomnom", "Feed", "blue bowl of kibble")
+  rename(tab, "nom", "dax")
+  expect tab.value("Your words") == "Nom, dax nomnom"
+  rename(tab, "nom", "grub")
+  tab.click("Feed")
+  expect words(tab) == ["grub", "dax", "nomnom"]
+  expect tab.texts(css(".grounds")) == List.filled(3, Text("From 2 occasions ›"))
+  expect tab.value("Your words") == "grub, dax nomnom"
+}
+
+test "an overtaken renaming leaves the box alone, and so does another tab's" {
+  (tab, other) = (open_tab("/"), open_tab("/"))
+  teach(tab, "nom", "Feed", "blue bowl of kibble")
+  var family = saved_family(tab)
+  family.hear(said("wug", :point, :red_ball))
+  tab.store(:unsent, "family", json.encode(family), is_heard: false)
+  rename(tab, "nom", "grub")
+  expect words(tab) == ["wug", "nom"] and tab.value("Your words") == "nom"
+  other.reload()
+  rename(other, "nom", "grub")
+  expect words(tab) == ["wug", "grub"] and tab.value("Your words") == "nom"
+}
