@@ -36,3 +36,39 @@ test "an overtaken renaming leaves the box alone, and so does another tab's" {
   rename(other, "nom", "grub")
   expect words(tab) == ["wug", "grub"] and tab.value("Your words") == "nom"
 }
+
+table Piece | typed: Str {
+  plain     | "nom"
+  shouted   | "NOM"
+  quoted    | "'nom’"
+  softened  | "no\u{ad}m"
+  doubled   | "nomnom"
+  joined    | "nom-nom"
+  owning    | "nom’s"
+  other     | "Dax"
+}
+
+table Gap | typed: Str {
+  space   | " "
+  comma   | ", "
+  bang    | "‼\u{fe0f}"
+  dash    | " -"
+}
+
+type Pieces = List<(Piece, Gap)> where 1 <= it.size <= 3
+
+test "whatever is in the box, it says the same after a renaming, in the new spelling" (
+  pieces: Pieces,
+) {
+  tab = open_tab("/")
+  teach(tab, "nom", "Feed", "blue bowl of kibble")
+  tab.click("Clear")
+  tab.paste("Your words", pieces.map(((piece, gap)) => "{piece.typed}{gap.typed}").join(""))
+  tab.click("Feed")
+  rename(tab, "nom", "grub")
+  tab.click("Feed")
+
+  // The renaming has respelled the earlier lesson, so the two should now be alike.
+  diary = copy saved_family(tab).pet().diary
+  expect diary.size == 3 and diary[2] == diary[1]
+}
