@@ -29,6 +29,14 @@ test "a pet that's sure cheers a yes to its fetch, but not a no that it outvotes
   }
 }
 
+test "nor does it cheer a no to a word's only example" {
+  tab = open_with(sure_of([Scene { deed: :feed, thing: :green_ball }], [], false))
+  fetch(tab, "nom")
+  wait(3s)
+  tab.click("No")
+  expect caption(tab).starts_with("Hmm. Moss has nothing else to go on") and not is_cheering(tab)
+}
+
 type Scenes = List<Scene> where 1 <= it.size <= 2
 type Answers = List<Bool> where 1 <= it.size <= 4
 
