@@ -13,7 +13,7 @@ It's written in Stet, whose pages are experimental. It has only been tried in Ch
 - **Teach.** Pick a thing, type a phrase of up to six words, and press Point, Feed or Play. Enter repeats the last button. Capitals and punctuation make no difference, apart from a hyphen or an apostrophe inside a word.
 - **Answer.** When the pet is torn between meanings, it brings you an example. Say yes or no, or just carry on. It cheers an answer that leaves it sure, unless that goes against a guess that it keeps.
 - **Try it out.** "Fetch it" sends the pet after your phrase. "What do you want?" has it ask for something, which it also does if it's left alone for half a minute with no question waiting. Pick the thing and press Give, whose label wraps if it has to. While a wish waits, the pet's bubble keeps to the lawn and covers no thing. It may be cut short there, but the strip under the house has the whole wish.
-- **Read its dictionary.** Each word shows everything that the pet thinks it covers. Open one to see the occasions behind the guess, to make the pet forget one, or to respell the word.
+- **Read its dictionary.** Each word shows everything that the pet thinks it covers. Open one to see the occasions behind the guess, to make the pet forget one, or to respell the word. That respells it in this tab's phrase box too.
 - **Say what you meant,** on a word's page. Tick the things, choose "whatever we do", "only eating" or "only playing", and save. The page then scores the pet's guess, and pictures where it's wrong.
 - **Put the pet right,** from the same page. It brings examples for you to answer until it has understood.
 - **Celebrate.** However you get a word understood, the pet cheers, with stars and a banner.
@@ -70,7 +70,7 @@ The rules are in site/src/rules/, prompt.stet and acting.stet, which have no var
 | It uses only words it has heard | The dictionary has just the words that were said to the pet. Every word of a wish is one of those, and fits what's wished for. A baby is taught only words that its parent has heard. The pet's moves add no words to those that they're given. | That whichever pet is out has heard every word in its bubble and its question. That's checked after each event of every page test, but not in the released page. |
 | Each guess points to real occasions | A guess rests on all the occasions of its word, and no others. Of the meanings that fit a time when the word was used or agreed to, the pet keeps exactly those with the fewest occasions against them. So a meaning that it can think of is never ruled out if every occasion agrees with it. A baby's occasions include its parent's lessons, which can outvote yours. | That a word's page lists those occasions. |
 | When two meanings fit equally well, it asks with an example that separates them | Every tie has such an example. When the pet looks for a question, it finds one exactly when some word has a tie. The example fits one of the tied meanings and not another, and is the thing that the pet holds. | That it looks for one after a lesson or an answer. That the page shows that example, and saves your answer against it. That a question goes when its tie does. That seven honest answers settle any meaning from any one example. |
-| Renaming every word changes nothing it learns | Renaming a word respells it for every pet, and changes nothing else. It's refused exactly when that spelling is another word of any pet's, so no two words merge. After that, or any renaming that merges no words, the dictionary has the same occasions, guesses and doubts in the same order, and gives the same next question. With the same luck, it gives the same fetch and the same wish. | That a baby gets the same lessons. That the Rename form passes on the word and the spelling. Splitting a phrase into words. |
+| Renaming every word changes nothing it learns | Renaming a word respells it for every pet, and changes nothing else. It's refused exactly when that spelling is another word of any pet's, so no two words merge. After that, or any renaming that merges no words, the dictionary has the same occasions, guesses and doubts in the same order, and gives the same next question. With the same luck, it gives the same fetch and the same wish. | That a baby gets the same lessons. That the Rename form passes on the word and the spelling. That the phrase box follows a renaming, but not one that's refused or overtaken. Splitting a phrase into words. |
 | Misunderstandings are handed down | A baby ends up sure of exactly its parent's guess, for every word. It learns that from occasions, and not by copying. | That the teaching always finishes, which is checked for all 134 meanings. |
 | Each pet has its own diary | Saving a lesson or an answer adds one occasion, for the pet that's out. Apart from Start over, no change to a family loses a pet or alters its parent, and only renaming touches a pet that isn't out. | That each answer is saved, apart from a no to a whole phrase, which sets the pet trying one word at a time. Keeping the family in the browser, sharing it between tabs, and refusing an overtaken press. A real crash has only been tried by hand. |
 | Forgetting loses just that occasion | The other lessons are kept, and so are the answers about any word that's still known. The answers about a lost word go. A word that wasn't part of the occasion keeps its guess and its doubts. | That each Forget button is for the occasion beside it. |

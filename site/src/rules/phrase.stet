@@ -14,16 +14,36 @@ pub fn Problem.advice(self) -> Text {
   }
 }
 
-// A pet can't hear capitals or punctuation, so "Nom, nom!" is the same word twice.
 pub fn read_phrase(typed: Str) -> List<Text> {
-  plain = unicode.nfc(visible_part(unicode.lower(typed).replace("’", "'")))
-  words: List<Text> = unicode.split_where(plain, is_gap)
-    .map(part => Text(unicode.trim_where(part, is_silent_at_ends)))
-    .filter(word => not word.is_empty())
+  words = words_in(typed)
   if words.is_empty() { fail Problem.no_words }
   if words.size > max_words { fail Problem.too_many_words }
   if words.any(word => unicode.grapheme_count(word) > max_letters) { fail Problem.word_too_long }
   words
+}
+
+// A pet can't hear capitals or punctuation, so "Nom, nom!" is the same word twice.
+fn words_in(typed: Str) -> List<Text> {
+  plain = unicode.nfc(visible_part(unicode.lower(typed).replace("’", "'")))
+  unicode.split_where(plain, is_gap)
+    .map(part => Text(unicode.trim_where(part, is_silent_at_ends)))
+    .filter(word => not word.is_empty())
+}
+
+// Gives one word a new spelling, however it was typed, and keeps the rest as it was typed.
+pub fn respelled(typed: Str, from: Text, to: Text) -> Text {
+  var edited = "", rest = typed
+  while not rest.is_empty() {
+    (part, after) = unicode.split_prefix_where(rest, letter => letter == '’' or not is_gap(letter))
+    (gap, later) = unicode.split_prefix_where(after, letter => letter != '’' and is_gap(letter))
+    edited.add(if words_in(part) == [from] { "{to}{gap}" } else { "{part}{gap}" })
+    rest = later
+  }
+
+  // A few characters read differently beside others, such as an accent that follows a space. Then
+  // the words are written out afresh, with a zero-width space to keep each one to itself.
+  wanted = words_in(typed).map(word => if word == from { to } else { word })
+  if words_in(edited) == wanted { edited } else { wanted.join(" \u{200b}") }
 }
 
 // An invisible character stays only where it may shape an emoji or a joined-up letter.

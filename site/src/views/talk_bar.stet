@@ -2,7 +2,7 @@
 import icons { Icon }
 import ../play
 import ../rules/house { Deed, Room, Scene, Thing }
-import ../rules/phrase { read_phrase }
+import ../rules/phrase { read_phrase, respelled }
 
 table Verb | label: Str | deed: Deed? {
   point    | "Point"    | :point
@@ -11,8 +11,12 @@ table Verb | label: Str | deed: Deed? {
   fetch    | "Fetch it" | none
 }
 
+var typed = ""
+
+// The box keeps its phrase for the next lesson, which would otherwise teach the old spelling again.
+pub fn respell(from: Text, to: Text) { @typed = respelled(@typed, from, to) }
+
 pub view TalkBar(edit picked: Thing) {
-  var typed = ""
   var problem: Text? = none
 
   // Enter does again whatever was done last.

@@ -14,6 +14,7 @@ import ./dictionary { Pictures }
 import ./fanfare { Fanfare }
 import ./note_form { NoteForm }
 import ./overtaken_note { OvertakenNote }
+import ./talk_bar
 
 pub view WordPage(entry: Entry, on.close, on.rename: Text) {
   <dialog.Dialog class="word-page" aria-label="The word {entry.word}" on.close={on.close()}>
@@ -138,6 +139,7 @@ view RenameForm(word: Text, on.rename: Text) {
     }
 
     @typed = ""
+    talk_bar.respell(word, spelling)
     on.rename(spelling)
   }
 
