@@ -2,7 +2,7 @@
 import json
 import storage
 import ./rules/diary { Entry, Occasion, without_repeats }
-import ./rules/family { Family, pet_name }
+import ./rules/family { Family, Pet, pet_name }
 import ./rules/note { Note }
 
 // Counts the changes that other tabs have made.
@@ -69,16 +69,18 @@ pub live has_unsaved_changes = @store.has_failed and @unsaved_presses > 0
 
 // A save can fail with nothing to lose, as when a new pet's only lesson has been forgotten again.
 fn check_save(before: Family) {
-  if not @store.has_failed or @saved == family_on_device() {
+  if not @store.has_failed or is_on_device() {
     @unsaved_presses = 0
   } else if @saved != before {
     @unsaved_presses += 1
   }
 }
 
-fn family_on_device() -> Family? {
-  text = Storage.get(:unsent, "family") else return @old_store.value
-  json.try_decode<Family>(text)
+// Whether a reload would find this same family. After a failed save, neither slot can say.
+fn is_on_device() -> Bool {
+  texts = [Storage.get(:unsent, "family"), Storage.get(:local, "family")]
+  families = texts.filter_map(text => json.try_decode<Family>(try text))
+  if families.first() is some(found) { found == @saved } else { @pets == [Pet {}] }
 }
 
 // A press is about the pet, the words and the occasions that were on the screen. In any other

@@ -291,3 +291,17 @@ test "on a phone, the warning leaves a score, a banner and a refused spelling in
   expect_warning_in_view(tab, 480)
   expect is_in_view(tab, css(".banner"), 480)
 }
+
+test "Start over is warned of if a reload would bring back an earlier version's family" {
+  tab = open_tab("/")
+  tab.store(:local, "family", json.encode(on_screen()))
+  tab.reload()
+  tab.set_storage_full(true)
+  for button in ["Family", "Play with Pip"] { tab.click(button) }
+  expect not is_warned(tab)
+  for button in ["Start over", "Say goodbye"] { tab.click(button) }
+  expect is_warned(tab)
+  tab.set_storage_full(false)
+  teach(tab, "zib", "Point", "red ball")
+  expect not is_warned(tab)
+}
