@@ -28,9 +28,10 @@ claim before play.forget(occasion) {
 // Nor can a Forget remove a note, unless the person has said yes to a message that names it.
 claim before play.forget(occasion) {
   any Family.notes_resting_on(_, checked) returned noted {
-    checked == occasion and (noted.is_empty() or any wording.loss_text(_, named) returned message {
-      named == noted and dialog.confirm(detail: message) returned true
-    })
+    checked == occasion
+      and (noted.is_empty() or any wording.loss_text(_, named) returned message {
+        named == noted and dialog.confirm(detail: message) returned true
+      })
   }
 }
 

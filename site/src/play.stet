@@ -200,7 +200,8 @@ fn take_answer(scene: Scene, words: List<Text>, is_yes: Bool, follow_up: Prompt?
   if follow_up is some(next) { return perform(progress, cheer, next) }
 
   // A pet may be sure of a guess that has just outvoted the answer, which is nothing to cheer.
-  is_pleased = household.known(words).all(entry => entry.is_sure() and entry.guess().fits(scene) == is_yes)
+  is_pleased =
+    household.known(words).all(entry => entry.is_sure() and entry.guess().fits(scene) == is_yes)
   beats = if is_pleased and cheer.is_empty() { acting.cheer(words) } else { cheer }
   perform(progress, beats, next_question(household.entries, words))
 }

@@ -98,6 +98,7 @@ pub view NoteForm(word: Text, guess: Meaning, on.put_right: Note) {
       }
     </div>
   </form>
+
   // It's beside the score, so that a press can bring both into view.
   <UnsavedWarning id="unsaved-on-page"/>
   <div id="note-score" role="status"><Score word={word} guess={guess}/></div>
