@@ -72,11 +72,11 @@ The rules are in site/src/rules/, prompt.stet and acting.stet, which have no var
 | When two meanings fit equally well, it asks with an example that separates them | Every tie has such an example. When the pet looks for a question, it finds one exactly when some word has a tie. The example fits one of the tied meanings and not another, and is the thing that the pet holds. | That it looks for one after a lesson or an answer. That the page shows that example, and saves your answer against it. That a question goes when its tie does. That seven honest answers settle any meaning from any one example. |
 | Renaming every word changes nothing it learns | Renaming a word respells it for every pet, and changes nothing else. It's refused exactly when that spelling is another word of any pet's, so no two words merge. After that, or any renaming that merges no words, the dictionary has the same occasions, guesses and doubts in the same order, and gives the same next question. With the same luck, it gives the same fetch and the same wish. | That a baby gets the same lessons. That the Rename form passes on the word and the spelling. That the phrase box follows a renaming, but not one that's refused or overtaken. Splitting a phrase into words. |
 | Misunderstandings are handed down | A baby ends up sure of exactly its parent's guess, for every word. It learns that from occasions, and not by copying. | That the teaching always finishes, which is checked for all 134 meanings. |
-| Each pet has its own diary | Saving a lesson or an answer adds one occasion, for the pet that's out. Apart from Start over, no change to a family loses a pet or alters its parent, and only renaming touches a pet that isn't out. | That each answer is saved, apart from a no to a whole phrase, which sets the pet trying one word at a time. Keeping the family in the browser, sharing it between tabs, and refusing an overtaken press. A real crash has only been tried by hand. |
+| Each pet has its own diary | Saving a lesson or an answer adds one occasion, for the pet that's out. Apart from Start over, no change to a family loses a pet or alters its parent, and only renaming touches a pet that isn't out. | That each answer is saved, apart from a no to a whole phrase, which sets the pet trying one word at a time. Keeping the family in the browser, sharing it between tabs, refusing an overtaken press, and warning of unsaved changes. A real crash has only been tried by hand. |
 | Forgetting loses just that occasion | The other lessons are kept, and so are the answers about any word that's still known. The answers about a lost word go. A word that wasn't part of the occasion keeps its guess and its doubts. | That each Forget button is for the occasion beside it. |
 | It takes its words literally | What it fetches fits as many of your words as anything could, going by its guesses. It has a wish exactly when it has a word that fits some meal or game, and doesn't fit everything. It takes what it wished for, and refuses a gift exactly when one of the wish's words doesn't fit. The word that it blames is one of those that don't. | Picking out the words of your phrase that it knows. That the caption and the bubble name the blamed word. |
 | A pet can't read your notes | Saving, changing or removing a note leaves every diary, and which pet is out, just as they were. The rules for its guesses, doubts, own questions, fetches, wishes and a baby's lessons are given no notes. | That the pet isn't interrupted, from the same tab or another, and is just as it was after cheering a note. |
-| A note stays with its word | Saving or removing one changes no other. It follows a renaming, and forgetting removes it exactly when no pet knows the word any more. The notes that a Forget is reckoned to cost are exactly those that it removes. Nothing else touches it, apart from Start over. | That the form saves what's ticked, and refuses an empty note. Two tabs, and saves from before there were notes. |
+| A note stays with its word | Saving or removing one changes no other. It follows a renaming, and forgetting removes it exactly when no pet knows the word any more. The notes that are listed for a Forget's confirmation are exactly those that it removes. Nothing else touches it, apart from Start over. | That the form saves what's ticked, and refuses an empty note. Two tabs, and saves from before there were notes. |
 | "Understood" means agreeing on everything | The score counts the things for which the guess and the note give the same three answers, and a word is understood exactly when all do. Every other thing has the right one of the three headings. | That the page shows those scores and pictures. Each pet's "Understands 1 of 2". |
 | The nearest meaning is the best that a pet could do | A note is too subtle exactly when no meaning would be understood. None scores higher than the nearest, and none that a pet prefers scores the same. | That "Settle for that" gives a note for just that meaning, which is checked for all 134. |
 | Putting it right ends in "Understood" | There's an example exactly when a note is neither understood nor too subtle. Whatever is in the diary, adding the true answer to each example comes to an end, with the word understood. | That eight answers are enough after one occasion, which is checked for all 134 meanings and 72 scenes. That the page shows each example, saves your answer, goes on and stops when it should. |
@@ -91,7 +91,7 @@ Six more proofs are about the page's handlers, and rest on Stet's experimental m
 - The page looks for a word to celebrate only after a lesson, an answer, a Forget or a change of note in this tab. Each look starts at most one celebration, for the chosen word. That nothing else starts one, and that an overtaken press earns none, is only tested.
 - Starting a celebration makes no change to the family, so it adds no occasion and changes no score.
 
-interruptions.tests cuts short each way that a pet can speak, by changing pets, forgetting, renaming and starting over, from the same tab and from another. promises.tests plays generated games in two tabs, against a tally of what each pet has heard and which words have notes. household.tests tries each press that saves, apart from Start over, in a tab that hasn't yet heard of another's change. celebration.tests plays generated games too, and compares the celebrations with the dictionary's badges. What a screen reader hears is tested from the markup, and hasn't been tried with a real one. Tests see only where the stars end up, so the burst itself was checked by hand.
+interruptions.tests cuts short each way that a pet can speak, by changing pets, forgetting, renaming and starting over, from the same tab and from another. promises.tests plays generated games in two tabs, against a tally of what each pet has heard and which words have notes. household.tests tries each press that saves, apart from Start over, in a tab that hasn't yet heard of another's change. It also tries each one on a full device, and plays generated games in which the warning has to show exactly while a reload would lose something. wishes.tests measures a wish's bubble and every button from 320 to 1280 px wide. cheering.tests checks which generated answers are cheered. celebration.tests plays generated games too, and compares the celebrations with the dictionary's badges. What a screen reader hears is tested from the markup, and hasn't been tried with a real one. Tests see only where the stars end up, so the burst itself was checked by hand.
 
 ## The code
 
@@ -105,4 +105,4 @@ interruptions.tests cuts short each way that a pet can speak, by changing pets, 
 | wording.stet, narration.stet | The English |
 | art/, views/ | The SVG drawings, and the page's parts |
 
-It uses Stet's look, tabs, dialogs and icons. It leaves out five parts that might have fitted. The family's words aren't a data_table, because pets that agree share a line, so there are no columns. The family isn't a tree_view, since it's a few portraits with nothing to fold away. The list of 24 things is a plain select and not a combobox, since it's mostly set by clicking the house. A note's things are checkboxes and not a MultiSelect, since they're ticked by their pictures, with nothing to type. There are no toasts, because the strip under the house says what has happened. Nor is the banner one, since a toast floats over whatever buttons are in its corner, and stays while the pointer is on it.
+It uses Stet's look, tabs, dialogs and icons. It leaves out five parts that might have fitted. The family's words aren't a data_table, because pets that agree share a line, so there are no columns. The family isn't a tree_view, since it's a few portraits with nothing to fold away. The list of 24 things is a plain select and not a combobox, since it's mostly set by clicking the house. A note's things are checkboxes and not a MultiSelect, since they're ticked by their pictures, with nothing to type. There are no toasts, because the strip under the house says what has happened. Nor is the banner one, since a toast floats over whatever buttons are in its corner, and stays while the pointer is on it. Stet's notice of a failed save is turned off, since it covers buttons too, and can be dismissed.
