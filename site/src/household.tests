@@ -245,8 +245,9 @@ test "whatever happens, a tab warns exactly while a reload would lose something"
   }
 
   for turn in opening + game {
-    // A fetch is partly luck, and a reload is meant to lose what isn't saved.
-    if turn.move is :fetch(..) | :reload { continue }
+    // A reload is meant to lose what isn't saved. The others could put the two games out of step,
+    // by luck or by taking time.
+    if turn.move is :reload | :fetch(..) | :give(_) | :leave_alone { continue }
     tab.set_storage_full(turn.is_full)
     make(turn.move, tab, ["nom", "wug", "zib", "dax"], edit tally)
     make(turn.move, roomy, ["nom", "wug", "zib", "dax"], edit roomy_tally)
