@@ -91,7 +91,7 @@ Six more proofs are about the page's handlers, and rest on Stet's experimental m
 - The page looks for a word to celebrate only after a lesson, an answer, a Forget or a change of note in this tab. Each look starts at most one celebration, for the chosen word. That nothing else starts one, and that an overtaken press earns none, is only tested.
 - Starting a celebration makes no change to the family, so it adds no occasion and changes no score.
 
-interruptions.tests cuts short each way that a pet can speak, by changing pets, forgetting, renaming and starting over, from the same tab and from another. promises.tests plays generated games in two tabs, against a tally of what each pet has heard and which words have notes. household.tests tries each press that saves, apart from Start over, in a tab that hasn't yet heard of another's change. It also tries each one on a full device, and plays generated games in which the warning has to show exactly while a reload would lose something. wishes.tests measures a wish's bubble and every button from 320 to 1280 px wide. cheering.tests checks which generated answers are cheered. celebration.tests plays generated games too, and compares the celebrations with the dictionary's badges. What a screen reader hears is tested from the markup, and hasn't been tried with a real one. Tests see only where the stars end up, so the burst itself was checked by hand.
+interruptions.tests cuts short each way that a pet can speak, by changing pets, forgetting, renaming and starting over, from the same tab and from another. promises.tests plays generated games in two tabs, against a tally of what each pet has heard and which words have notes. household.tests tries each press that saves, apart from Start over, in a tab that hasn't yet heard of another's change. It also tries each one on a full device, and plays generated games in which the warning has to show exactly while a reload would lose something. wishes.tests measures a wish's bubble, and whether buttons hold their labels, from 320 to 1280 px wide. cheering.tests checks which generated answers are cheered. celebration.tests plays generated games too, and compares the celebrations with the dictionary's badges. What a screen reader hears is tested from the markup, and hasn't been tried with a real one. Tests see only where the stars end up, so the burst itself was checked by hand.
 
 ## The code
 
