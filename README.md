@@ -10,7 +10,7 @@ It's written in Stet, whose pages are experimental. It has only been tried in Ch
 
 ## How to play
 
-- **Teach.** Pick a thing, type a phrase of up to six words, and press Point, Feed or Play. Enter repeats the last button. Capitals and punctuation make no difference, apart from a hyphen or an apostrophe inside a word.
+- **Teach.** Pick a thing, type a phrase of up to six words, and press Point, Feed or Play. Enter repeats the last button. Capitals make no difference. Punctuation separates words, apart from a plain hyphen or an apostrophe inside one, and symbols count as letters.
 - **Answer.** When the pet is torn between meanings, it brings you an example. Say yes or no, or just carry on. It cheers an answer that leaves it sure, unless that goes against a guess that it keeps.
 - **Try it out.** "Fetch it" sends the pet after your phrase. "What do you want?" has it ask for something, which it also does if it's left alone for half a minute with no question waiting. Pick the thing and press Give, whose label wraps if it has to. While a wish waits, the pet's bubble keeps to the lawn and covers no thing. It may be cut short there, but the strip under the house has the whole wish.
 - **Read its dictionary.** Each word shows everything that the pet thinks it covers. Open one to see the occasions behind the guess, to make the pet forget one, or to respell the word. That respells it in this tab's phrase box too.
@@ -46,6 +46,10 @@ A tab shows a warning for just as long as it has changes that it couldn't save. 
 - A pet keeps its guess when its only example is refused, and may fetch the same thing again. Show it another example, put it right, or make it forget.
 - There's no download. The browser has the only copy of a family, and the page can't recover a save that it can't read.
 - Forget has no undo. It asks first only if a word would be lost altogether, and then names each word whose note would go too. It removes the occasion for every word of the phrase.
+- The next lesson replaces a save that can't be read.
+- "Remove note" doesn't ask, and closing a word's page drops unsaved ticks.
+- Two tabs that save within milliseconds of each other can lose a lesson.
+- On a phone with text at 200%, Play is cut off.
 - Capitals don't follow German or Turkish rules, so "Straße" and "STRASSE" are two words, as are "İpek" and "ipek".
 - A release from before there were notes drops them when it saves, so reload any tab that still has one open.
 
