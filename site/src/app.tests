@@ -1,13 +1,26 @@
 import json
 import test_tabs { css, open_blank_tab, open_tab, role, wait }
 import ./playing {
-  caption, card_scores, guesses, held, noted_dinner, open_with, saved_family, teach, teach_dinner,
-  words, write_note,
+  banner, caption, card_scores, guesses, held, noted_dinner, open_with, page_score, question,
+  saved_family, teach, teach_dinner, words, write_note,
 }
 import ./rules/family { Family }
-import ./rules/helpers { said }
+import ./rules/helpers { foods, said }
 
 with test_tabs
+
+test "the README's first game goes exactly as it's shown" {
+  tab = open_tab("/")
+  teach_dinner(tab)
+  expect guesses(tab) == ["anything in a blue bowl"]
+  expect tab.texts(css(".entry .badge")) == ["1 of 14 ideas"]
+  write_note(tab, "nom", foods, "only eating")
+  expect page_score(tab) == "Agrees on 14 of 24"
+  tab.click("Put Pip right")
+  expect question(tab) == "Pip nibbles the red apple. Is this “nom”?"
+  tab.click("Yes")
+  expect banner(tab) == "Understood! Pip takes “nom” to mean eating any food, just as you do."
+}
 
 test "one thing in the house is picked at a time" {
   tab = open_tab("/")

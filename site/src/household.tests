@@ -4,7 +4,8 @@ import json
 import test_tabs { BrowserTab, css, open_tab, role, wait }
 import ./games { Move, Tally, make }
 import ./playing {
-  card_scores, is_in_view, open_with, question, saved_family, teach, words, write_note,
+  caption, card_scores, is_in_view, noted_dinner, open_with, question, saved_family, teach,
+  teach_dinner, words, write_note,
 }
 import ./rules/helpers { foods, said }
 import ./rules/house { Thing }
@@ -59,6 +60,29 @@ test "a yes to Forget that another tab has overtaken is owned up to" {
   teach(second, "zib", "Point", "red duck")
   first.click("Forget it")
   expect words(second).has("dax") and first.texts(css("dialog [role=alert]")) == [apology]
+}
+
+test "a wish outlasts a renaming that a note has overtaken, but not a lesson that one has" {
+  tab = open_tab("/")
+  teach_dinner(tab)
+  tab.click("What do you want?")
+  expect question(tab) == "Pip is hungry, and asks for “nom”."
+  dinner = saved_family(tab)
+
+  tab.click(role(:button, "nom"))
+  save_unheard(tab, noted_dinner())
+  tab.type("New spelling", "grub")
+  tab.click("Rename")
+  tab.click("Close")
+  expect tab.texts(role(:alert)) == [apology]
+  expect question(tab) == "Pip is hungry, and asks for “nom”."
+
+  save_unheard(tab, dinner)
+  tab.click("Feed")
+  expect tab.texts(role(:alert)) == [apology]
+  expect caption(tab) == "Pip is pleased to see you, and knows 1 word."
+  expect question(tab).ends_with("Is this “nom”?")
+  expect words(tab) == ["nom"] and tab.texts(css(".grounds")) == ["From 2 occasions ›"]
 }
 
 type OtherTab = teaches | forgets | renames | hatches | visits | starts_over | notes
@@ -203,6 +227,21 @@ test "on a full device, a warning stays until the lessons and the note are saved
   expect not is_warned(tab)
   tab.reload()
   expect words(tab) == ["zib", "nom", "dax"] and card_scores(tab) == ["Agrees on 20 of 24"]
+}
+
+test "only the tab that couldn't save warns, and an answer saves its lesson once there's room" {
+  (first, second) = (open_tab("/"), open_tab("/"))
+  teach(first, "dax", "Point", "red ball")
+  first.set_storage_full(true)
+  teach(first, "nom", "Feed", "red apple")
+  first.click("Fetch it")
+  expect question(first).ends_with("Is this “nom”?")
+  expect is_warned(first) and not is_warned(second) and words(second) == ["dax"]
+
+  first.set_storage_full(false)
+  first.click("Yes")
+  expect not is_warned(first) and words(second) == ["nom", "dax"]
+  expect second.texts(css(".grounds")) == ["From 2 occasions ›", "From 1 occasion ›"]
 }
 
 test "the warning comes into view for each press that isn't saved, and not only the first" {

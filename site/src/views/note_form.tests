@@ -50,6 +50,21 @@ test "All ticks everything, a tick can be taken back, and a note can be removed"
   expect tab.count(css(".score")) == 0 and not tab.is_visible("Remove note")
 }
 
+test "closing a word's page drops unsaved ticks, and Remove note doesn't ask" {
+  tab = open_tab("/")
+  teach(tab, "nom", "Feed", "blue bowl of kibble")
+  write_note(tab, "nom", foods, "only eating")
+  tab.click("All")
+  expect tab.is_visible("Not saved yet.")
+  tab.click("Close")
+  tab.click(role(:button, "nom"))
+  expect ticked(tab) == foods and page_score(tab) == "Agrees on 14 of 24"
+  expect not tab.is_visible("Not saved yet.")
+
+  tab.click("Remove note")
+  expect tab.count(css("[role=alertdialog]")) == 0 and tab.count(css(".score")) == 0
+}
+
 test "a word can be understood without the pet being sure" {
   tab = open_tab("/")
   teach(tab, "dax", "Point", "red ball")

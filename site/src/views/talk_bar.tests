@@ -1,7 +1,7 @@
 import json
 import test_tabs { BrowserTab, css, open_tab, role }
-import ../playing { saved_family, teach, words }
-import ../rules/helpers { said }
+import ../playing { caption, guesses, page_score, saved_family, teach, words, write_note }
+import ../rules/helpers { foods, said }
 
 with test_tabs
 
@@ -10,6 +10,14 @@ fn rename(tab: BrowserTab, from: Str, to: Str) {
   tab.type("New spelling", to)
   tab.click("Rename")
   tab.click("Close")
+}
+
+test "punctuation separates words, and a symbol counts as a letter" {
+  tab = open_tab("/")
+  teach(tab, "n.o.m. nom~ nom!", "Point", "red ball")
+  expect words(tab) == ["n", "o", "m", "nom~", "nom"]
+  expect guesses(tab) == List.filled(5, Text("any red ball"))
+  expect tab.texts(css(".grounds")) == List.filled(5, Text("From 1 occasion ›"))
 }
 
 test "a renamed word is respelled in the box, so the next lesson doesn't bring it back" {
@@ -22,6 +30,18 @@ test "a renamed word is respelled in the box, so the next lesson doesn't bring i
   expect words(tab) == ["grub", "dax", "nomnom"]
   expect tab.texts(css(".grounds")) == List.filled(3, Text("From 2 occasions ›"))
   expect tab.value("Your words") == "grub, dax nomnom"
+}
+
+test "a word can be renamed to its own spelling, which keeps its note and respells the box" {
+  tab = open_tab("/")
+  teach(tab, "NOM, dax", "Feed", "blue bowl of kibble")
+  write_note(tab, "nom", foods, "only eating")
+  tab.type("New spelling", "Nom!")
+  tab.click("Rename")
+  expect not tab.is_visible(role(:alert)) and page_score(tab) == "Agrees on 14 of 24"
+  tab.click("Close")
+  expect caption(tab) == "It's “nom” from now on. That's all the same to Pip."
+  expect tab.value("Your words") == "nom, dax"
 }
 
 test "an overtaken renaming leaves the box alone, and so does another tab's" {

@@ -246,6 +246,25 @@ test "it says nothing of a note that another pet's word keeps" {
   expect words(tab) == ["nom"] and card_scores(tab) == ["Agrees on 14 of 24"]
 }
 
+test "a Forget names the words and the notes that it takes, in the order that they were heard" {
+  tab = open_tab("/")
+  teach(tab, "nom wug zib dax", "Feed", "blue bowl of kibble")
+  teach(tab, "dax", "Point", "red ball")
+  for word in ["zib", "dax", "nom"] {
+    write_note(tab, word, [:kibble], "only eating")
+    tab.click("Close")
+  }
+
+  tab.click(role(:button, "wug"))
+  tab.click("Forget")
+  expect tab.is_visible("Forget “nom wug zib”?")
+  expect confirmation(tab) == "{loses_word} Your notes for “nom” and “zib” will go too."
+  tab.click("Forget it")
+  expect words(tab) == ["dax"] and guesses(tab) == ["any red ball"]
+  expect tab.texts(css(".grounds")) == ["From 1 occasion ›"]
+  expect card_scores(tab) == ["Agrees on 22 of 24"]
+}
+
 type AlsoSaid = nowhere | to_this_pet | to_another_pet
 
 test "the notes that a Forget removes are just those that it has named first" {
