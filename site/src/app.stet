@@ -14,6 +14,7 @@ import ./views/stage { Stage }
 import ./views/talk_bar { TalkBar }
 import ./views/unsaved_warning { UnsavedWarning }
 import ./wording
+import ./acting
 
 // No handler can wipe the family without asking.
 claim before household.start_over() { dialog.confirm returned true }
@@ -44,11 +45,19 @@ claim never uses Family.hatch except [play.hatch]
 claim never uses Family.new except [play.start_over, household.old_store]
 
 // Only a press in this tab can be celebrated, and only once its change has gone through.
-claim never uses celebration.consider except [play.tell, play.forget, play.set_note]
+claim never uses celebration.consider except [
+  play.give_lesson,
+  play.take_answer,
+  play.forget,
+  play.set_note,
+]
 
 claim before celebration.consider(_, _) {
   household.hear returned _ or household.forget returned _ or household.set_note returned _
 }
+
+// One function decides when the pet cheers.
+claim never uses acting.cheer except [play.earned_cheer]
 
 view Page() {
   var picked = Thing.kibble

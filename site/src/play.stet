@@ -5,8 +5,9 @@ import ./household { Overtaken }
 import ./narration
 import ./prompt { Prompt, next_question, word_by_word }
 import ./rules/correcting { helpful_example }
-import ./rules/diary { Occasion, Telling, has_heard, look_up }
+import ./rules/diary { Entry, Occasion, has_heard, look_up }
 import ./rules/errands
+import ./rules/family { Family }
 import ./rules/house { Scene, Thing }
 import ./rules/note { Note }
 import ./wording { quoted, score_text }
@@ -85,19 +86,35 @@ fn say_hello() {
   start_afresh(narration.greeting(household.name, household.entries.size))
 }
 
-// Writes an occasion in the diary. Returns a sentence on what the pet made of it, and the pet's
-// cheer if that has got a word understood.
-fn tell(telling: Telling, scene: Scene, words: List<Text>) -> (Text, List<Beat>) {
-  (family, entries) = (copy household.saved, copy household.entries)
-  household.hear(Occasion { teacher: :you, telling, scene, words })
-  progress = narration.progress(household.name, words, entries, household.entries)
-  word = celebration.consider(words, family) else return (progress, [])
-  (progress, acting.cheer([word]))
+// This alone decides whether the pet cheers a press, once that has changed the family from
+// `before`. It cheers a word that it has just understood, or else an answer that pleases it.
+// `last_answer` is the press's answer, if it was one that has no follow-up.
+fn earned_cheer(phrase: [Text], before: Family, last_answer: Occasion? = none) -> List<Beat> {
+  if celebration.consider(phrase, before) is some(word) { return acting.cheer([word]) }
+  if last_answer is some(given) and is_pleased_by(given) { return acting.cheer(phrase) }
+  []
+}
+
+// A pet may be sure of a guess that has just outvoted the answer, which is nothing to cheer.
+fn is_pleased_by(given: Occasion) -> Bool {
+  is_yes = given.telling == :yes
+  household.known(given.words)
+    .all(entry => entry.is_sure() and entry.guess().fits(given.scene) == is_yes)
+}
+
+// Writes an occasion in the diary, and returns a sentence on what the pet made of it.
+fn tell(occasion: Occasion) -> Text {
+  before = copy household.entries
+  household.hear(occasion)
+  narration.progress(household.name, occasion.words, before, household.entries)
 }
 
 pub fn give_lesson(scene: Scene, words: List<Text>) {
-  (progress, cheer) = tell(:said, scene, words) catch Overtaken(_) { return say_hello() }
-  perform(progress, acting.lesson(scene, words) + cheer, next_question(household.entries, words))
+  before = copy household.saved
+  lesson = Occasion { teacher: :you, telling: :said, scene, words }
+  progress = tell(lesson) catch Overtaken(_) { return say_hello() }
+  beats = acting.lesson(scene, words) + earned_cheer(words, before)
+  perform(progress, beats, next_question(household.entries, words))
 }
 
 pub fn send_fetching(words: List<Text>) {
@@ -131,29 +148,32 @@ pub fn invite_question(word: Text) {
 }
 
 pub fn put_right(word: Text, note: Note) {
-  go_through_note(word, note, "{household.name} looks for an example that will help.")
+  example = next_example(word, note) else panic("only a note that has an example is gone through")
+  news = "{household.name} looks for an example that will help."
+  perform(with_score(news, word, note), [], example)
   show_house(moves_focus: true)
 }
 
-// Brings the next example, or cheers if there's no need for one.
-fn go_through_note(word: Text, note: Note, news: Text) {
-  entry = look_up(household.occasions, word) else panic("the pet that's out knows this word")
-  report = "{news} {score_text(note, entry.guess())}."
-  if note.is_understood(entry.guess()) {
-    return perform(report, acting.cheer([word]), next_question(household.entries, [word]))
-  }
+// It's none once the word is understood.
+fn next_example(word: Text, note: Note) -> Prompt? {
+  :putting_right(try helpful_example(noted_entry(word), note), word, note)
+}
 
-  scene = helpful_example(entry, note) else panic("a note that's too subtle isn't gone through")
-  perform(report, [], :putting_right(scene, word, note))
+fn with_score(news: Text, word: Text, note: Note) -> Text {
+  "{news} {score_text(note, noted_entry(word).guess())}."
+}
+
+fn noted_entry(word: Text) -> Entry {
+  look_up(household.occasions, word) else panic("the pet that's out knows this word")
 }
 
 pub fn set_note(word: Text, note: Note?) {
   // A pet can't read notes, so even one that's celebrated leaves its question, fetch or wish alone.
   claim never uses perform
 
-  family = copy household.saved
+  before = copy household.saved
   household.set_note(word, note)
-  if celebration.consider([word], family) is not none { cheer_in_passing() }
+  if not earned_cheer([word], before).is_empty() { cheer_in_passing() }
 }
 
 // While this runs, `pose` shows a cheer on top of whatever is being acted out.
@@ -179,31 +199,34 @@ pub fn answer(is_yes: Bool) {
       next = word_by_word(scene, words) else :nothing
       perform("{household.name} wonders which word it got wrong.", [], next)
     }
-    :which_word(scene, word, later) =>
-      take_answer(scene, [word], is_yes, word_by_word(scene, later))
-    :putting_right(scene, word, note) => {
-      (progress, _) = tell(if is_yes { :yes } else { :no }, scene, [word]) catch Overtaken(_) {
-        return
-      }
-
-      go_through_note(word, note, progress)
-    }
+    :which_word(scene, word, _) | :putting_right(scene, word, _) =>
+      take_answer(scene, [word], is_yes)
   }
 }
 
-fn take_answer(scene: Scene, words: List<Text>, is_yes: Bool, follow_up: Prompt? = none) {
+fn take_answer(scene: Scene, words: List<Text>, is_yes: Bool) {
+  (asked, before) = (copy @prompt, copy household.saved)
+  given = Occasion { teacher: :you, telling: if is_yes { :yes } else { :no }, scene, words }
+
   // If just a note has overtaken the answer, the question stands. Otherwise `greet` drops it.
-  (progress, cheer) = tell(if is_yes { :yes } else { :no }, scene, words) catch Overtaken(_) {
-    return
+  var news = tell(given) catch Overtaken(_) { return }
+  if asked is :putting_right(_, word, note) { news = with_score(news, word, note) }
+
+  if follow_up(asked) is some(next) {
+    perform(news, earned_cheer(words, before), next)
+  } else {
+    cheer = earned_cheer(words, before, last_answer: given)
+    perform(news, cheer, next_question(household.entries, words))
   }
+}
 
-  if follow_up is some(next) { return perform(progress, cheer, next) }
-
-  // A pet may be sure of a guess that has just outvoted the answer, which is nothing to cheer.
-  is_pleased =
-    household.known(words).all(entry => entry.is_sure() and entry.guess().fits(scene) == is_yes)
-  beats = if is_pleased and cheer.is_empty() { acting.cheer(words) } else { cheer }
-  perform(progress, beats, next_question(household.entries, words))
+// What's left to ask, if the pet is part of the way through a phrase or a note.
+fn follow_up(answered: Prompt) -> Prompt? {
+  match answered {
+    :which_word(scene, _, later) => word_by_word(scene, later)
+    :putting_right(_, word, note) => next_example(word, note)
+    else => none
+  }
 }
 
 pub fn ask_what_it_wants() {
@@ -239,14 +262,19 @@ pub fn dismiss() {
 }
 
 pub fn forget(occasion: Int) {
-  claim start_afresh called
-
-  family = copy household.saved
-  household.forget(occasion) catch Overtaken(_) { return say_hello() }
-  start_afresh("{household.name} has forgotten all about that.")
-  if celebration.consider(family.pet().diary[occasion].words, family) is some(word) {
-    perform(@caption, acting.cheer([word]), @intent)
+  // Like `start_afresh`, this drops whatever the pet was doing or asking. But it may cheer first.
+  claim perform called
+  claim before perform(_, beats, _) {
+    beats.is_empty() or (last earned_cheer returned earned and earned == beats)
   }
+
+  claim before perform(_, _, next) { last next_question returned asked and asked == next }
+
+  before = copy household.saved
+  household.forget(occasion) catch Overtaken(_) { return say_hello() }
+  cheer = earned_cheer(before.pet().diary[occasion].words, before)
+  next = next_question(household.entries, [])
+  perform("{household.name} has forgotten all about that.", cheer, next)
 }
 
 // Returns false if the new spelling is already a word.
