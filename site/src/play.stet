@@ -75,7 +75,9 @@ fn start_afresh(caption: Text) {
   perform(caption, [], next_question(household.entries, []))
 }
 
-// Another tab may have changed anything, even which pet is out.
+// Another tab may have changed anything, even which pet is out. This also runs after any press that
+// such a change has overtaken. So where a press below catches `Overtaken`, it settles only what
+// happens if that tab changed nothing but notes.
 task greet {
   restart on household.outside_pet_changes
 
@@ -85,6 +87,10 @@ task greet {
 fn say_hello() {
   start_afresh(narration.greeting(household.name, household.entries.size))
 }
+
+// Ends an overtaken lesson, Forget, hatching or visit. It didn't count, but the person has turned
+// away from the pet's question, fetch or wish, so that's dropped all the same.
+fn move_on_anyway() { say_hello() }
 
 // This alone decides whether the pet cheers a press, once that has changed the family from
 // `before`. It cheers a word that it has just understood, or else an answer that pleases it.
@@ -112,7 +118,7 @@ fn tell(occasion: Occasion) -> Text {
 pub fn give_lesson(scene: Scene, words: List<Text>) {
   before = copy household.saved
   lesson = Occasion { teacher: :you, telling: :said, scene, words }
-  progress = tell(lesson) catch Overtaken(_) { return say_hello() }
+  progress = tell(lesson) catch Overtaken(_) { return move_on_anyway() }
   beats = acting.lesson(scene, words) + earned_cheer(words, before)
   perform(progress, beats, next_question(household.entries, words))
 }
@@ -167,13 +173,16 @@ fn noted_entry(word: Text) -> Entry {
   look_up(household.occasions, word) else panic("the pet that's out knows this word")
 }
 
-pub fn set_note(word: Text, note: Note?) {
-  // A pet can't read notes, so even one that's celebrated leaves its question, fetch or wish alone.
+// Returns false if it's overtaken, so that the form can keep its ticks for another try.
+pub fn set_note(word: Text, note: Note?) -> Bool {
+  // A pet can't read notes, so even one that's celebrated or overtaken leaves its question, fetch
+  // or wish alone.
   claim never uses perform
 
   before = copy household.saved
-  household.set_note(word, note)
+  household.set_note(word, note) catch Overtaken(_) { return false }
   if not earned_cheer([word], before).is_empty() { cheer_in_passing() }
+  true
 }
 
 // While this runs, `pose` shows a cheer on top of whatever is being acted out.
@@ -208,7 +217,7 @@ fn take_answer(scene: Scene, words: List<Text>, is_yes: Bool) {
   (asked, before) = (copy @prompt, copy household.saved)
   given = Occasion { teacher: :you, telling: if is_yes { :yes } else { :no }, scene, words }
 
-  // If just a note has overtaken the answer, the question stands. Otherwise `greet` drops it.
+  // If the answer is overtaken, the question stands, so that it can be answered again.
   var news = tell(given) catch Overtaken(_) { return }
   if asked is :putting_right(_, word, note) { news = with_score(news, word, note) }
 
@@ -271,26 +280,29 @@ pub fn forget(occasion: Int) {
   claim before perform(_, _, next) { last next_question returned asked and asked == next }
 
   before = copy household.saved
-  household.forget(occasion) catch Overtaken(_) { return say_hello() }
+  household.forget(occasion) catch Overtaken(_) { return move_on_anyway() }
   cheer = earned_cheer(before.pet().diary[occasion].words, before)
   next = next_question(household.entries, [])
   perform("{household.name} has forgotten all about that.", cheer, next)
 }
 
-// Returns false if the new spelling is already a word.
-pub fn rename(from: Text, to: Text) -> Bool {
-  claim if succeeds and result { start_afresh called }
+pub type RenameOutcome = renamed | spelling_taken | overtaken
 
-  if not household.rename(from, to) { return false }
+// Unless the word is renamed, the pet carries on, and the form keeps its text for another try.
+pub fn rename(from: Text, to: Text) -> RenameOutcome {
+  claim if result == :renamed { start_afresh called }
+
+  is_renamed = household.rename(from, to) catch Overtaken(_) { return :overtaken }
+  if not is_renamed { return :spelling_taken }
   start_afresh("It's {quoted([to])} from now on. That's all the same to {household.name}.")
-  true
+  :renamed
 }
 
 pub fn hatch() {
   claim perform called
 
   parent = household.visiting
-  household.hatch() catch Overtaken(_) { return say_hello() }
+  household.hatch() catch Overtaken(_) { return move_on_anyway() }
   beats = acting.hatching(parent, household.visiting, household.occasions)
   perform("The egg is wobbling…", beats, :nothing)
   show_house()
@@ -299,7 +311,7 @@ pub fn hatch() {
 pub fn visit(pet: Size) {
   claim start_afresh called
 
-  household.visit(pet) catch Overtaken(_) { return say_hello() }
+  household.visit(pet) catch Overtaken(_) { return move_on_anyway() }
   say_hello()
 }
 

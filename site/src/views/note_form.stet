@@ -1,6 +1,6 @@
 // Where the person ticks what they meant by a word, and sees how near the pet has come.
 import ../art/things { Picture }
-import ../household { Overtaken }
+import ../household
 import ../play
 import ../rules/house { Scene, Thing }
 import ../rules/meaning { Meaning }
@@ -32,7 +32,7 @@ pub view NoteForm(word: Text, guess: Meaning, on.put_right: Note) {
   }
 
   fn keep(meant: Note?) {
-    play.set_note(word, meant) catch Overtaken(_) { return }
+    if not play.set_note(word, meant) { return }
     @draft = none
     @is_refused = false
     if meant is not none { show_score() }

@@ -132,15 +132,15 @@ view RenameForm(word: Text, on.rename: Text) {
       return
     }
 
-    is_renamed = play.rename(word, spelling) catch household.Overtaken(_) { return }
-    if not is_renamed {
-      @problem = "The family already has a word {quoted(words)}."
-      return
+    match play.rename(word, spelling) {
+      :renamed => {
+        @typed = ""
+        talk_bar.respell(word, spelling)
+        on.rename(spelling)
+      }
+      :spelling_taken => @problem = "The family already has a word {quoted(words)}."
+      :overtaken => {}
     }
-
-    @typed = ""
-    talk_bar.respell(word, spelling)
-    on.rename(spelling)
   }
 
   <form on.submit={submit()}>
