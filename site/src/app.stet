@@ -1,20 +1,25 @@
 import widgets/dialog
 import widgets/tabs
+import ./acting
 import ./celebration
 import ./household
 import ./play
 import ./rules/family { Family }
 import ./rules/forgetting
 import ./rules/house { Thing }
+import ./saving
 import ./views/conversation { Conversation }
 import ./views/dictionary { Dictionary }
 import ./views/family_album { FamilyAlbum }
-import ./views/overtaken_note { OvertakenNote }
+import ./views/overtaken_alert { OvertakenAlert }
 import ./views/stage { Stage }
 import ./views/talk_bar { TalkBar }
 import ./views/unsaved_warning { UnsavedWarning }
 import ./wording
-import ./acting
+
+// Every change to the family goes through household.stet, so the claims below miss none.
+claim never uses saving.change except [household.change]
+claim never uses saving.wipe except [household.start_over]
 
 // No handler can wipe the family without asking.
 claim before household.start_over() { dialog.confirm returned true }
@@ -42,7 +47,7 @@ claim never uses Family.visit except [play.visit]
 claim never uses Family.forget except [play.forget]
 claim never uses Family.rename except [play.rename]
 claim never uses Family.hatch except [play.hatch]
-claim never uses Family.new except [play.start_over, household.old_store]
+claim never uses Family.new except [play.start_over, saving.old_store]
 
 // Only a press in this tab can be celebrated, and only once its change has gone through.
 claim never uses celebration.consider except [
@@ -67,12 +72,12 @@ view Page() {
       <h1>"The Very Literal Pet"</h1>
       <p>"Teach it your own words, then find out what it thinks they mean."</p>
     </header>
-    if household.is_unreadable {
+    if saving.is_unreadable {
       <p class="alert warning" role="alert">
         "The pets that were last saved here couldn't be read."
       </p>
     }
-    <OvertakenNote id="overtaken"/>
+    <OvertakenAlert id="overtaken"/>
     <UnsavedWarning id="unsaved"/>
     <section class="play" aria-label="Play">
       <Stage picked={edit @picked}/>

@@ -1,8 +1,9 @@
 // What's going on in the house, and all that the person can do there.
 import ./acting { Beat, Pose }
 import ./celebration
-import ./household { Overtaken }
+import ./household
 import ./narration
+import ./other_tabs { Overtaken }
 import ./prompt { Prompt, next_question, word_by_word }
 import ./rules/correcting { helpful_example }
 import ./rules/diary { Entry, Occasion, has_heard, look_up }
@@ -79,7 +80,7 @@ fn start_afresh(caption: Text) {
 // such a change has overtaken. So where a press below catches `Overtaken`, it settles only what
 // happens if that tab changed nothing but notes.
 task greet {
-  restart on household.outside_pet_changes
+  restart on other_tabs.pet_changes
 
   say_hello()
 }

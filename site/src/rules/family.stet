@@ -45,6 +45,10 @@ pub fn Family.new() -> Family {
   Family { pets: [Pet {}], visiting: 0 }
 }
 
+// The page asks this rather than make a new family to compare with, since app.stet's claims keep
+// `Family()` for a first visit and for Start over.
+pub fn Family.is_new(self) -> Bool { @pets == [Pet {}] }
+
 pub fn Family.pet(self) -> read Pet { @pets[@visiting] }
 
 pub fn Family.visit(edit self, pet: Size) {

@@ -10,6 +10,17 @@ fn with_baby() -> Family {
   family
 }
 
+test "a family is new again once its only lesson is forgotten, but not if it has a baby" {
+  var family = Family()
+  expect family.is_new()
+  family.hear(said("nom", :feed, :kibble))
+  expect not family.is_new()
+  family.forget(0)
+  expect family.is_new() and family == Family()
+  family.hatch()
+  expect not family.is_new()
+}
+
 test "only the pet that's out hears a word" {
   var family = with_baby()
   family.hear(said("wug", :play, :red_ball))

@@ -5,6 +5,7 @@ import ../play
 import ../rules/house { Scene, Thing }
 import ../rules/meaning { Meaning }
 import ../rules/note { Doing, Note }
+import ../saving
 import ./score { Score }
 import ./unsaved_warning { UnsavedWarning }
 import ./verdict { Verdict }
@@ -46,7 +47,7 @@ pub view NoteForm(word: Text, guess: Meaning, on.put_right: Note) {
     await next_draw()
     Window.scroll_into_view("verdict")
     Window.scroll_into_view("note-score")
-    if household.has_unsaved_changes { Window.scroll_into_view("unsaved-on-page") }
+    if saving.unsaved_presses > 0 { Window.scroll_into_view("unsaved-on-page") }
   }
 
   fn submit() {

@@ -3,6 +3,7 @@ import icons { Icon }
 import widgets/dialog
 import ../art/things { Picture }
 import ../household
+import ../other_tabs
 import ../play
 import ../rules/diary { Entry }
 import ../rules/forgetting { words_resting_on }
@@ -13,7 +14,7 @@ import ../wording { loss_text, meaning_text, occasion_text, quoted }
 import ./dictionary { Pictures }
 import ./fanfare { Fanfare }
 import ./note_form { NoteForm }
-import ./overtaken_note { OvertakenNote }
+import ./overtaken_alert { OvertakenAlert }
 import ./talk_bar
 
 pub view WordPage(entry: Entry, on.close, on.rename: Text) {
@@ -24,7 +25,7 @@ pub view WordPage(entry: Entry, on.close, on.rename: Text) {
         <Icon name={icons.x}/>
       </button>
     </header>
-    <OvertakenNote id="overtaken-on-page"/>
+    <OvertakenAlert id="overtaken-on-page"/>
     <section>
       <p class="belief">
         "{household.name} {if entry.is_sure() { "is sure" } else { "thinks" }} it means "
@@ -94,7 +95,7 @@ view Reason(clue: Clue, guess: Meaning) {
 action ask_to_forget(occasion: Int) {
   skip if running
 
-  changes_seen = household.outside_changes
+  changes_seen = other_tabs.changes
   lost = words_resting_on(household.occasions, occasion)
   noted = household.saved.notes_resting_on(occasion)
   if not lost.is_empty() or not noted.is_empty() {
@@ -110,10 +111,10 @@ action ask_to_forget(occasion: Int) {
   }
 
   // If another tab has changed the diary meanwhile, this may now be a different occasion.
-  if household.outside_changes == changes_seen {
+  if other_tabs.changes == changes_seen {
     play.forget(occasion)
   } else {
-    household.note_overtaken()
+    other_tabs.count_overtaken_press()
   }
 }
 

@@ -1,15 +1,15 @@
 // Says why a press did nothing. A word's page draws this too, since it covers the rest.
-import ../household
+import ../other_tabs
 
-pub view OvertakenNote(id: HtmlName) {
+pub view OvertakenAlert(id: HtmlName) {
   task come_into_view {
-    run while household.was_overtaken
-    restart on household.times_overtaken
+    run while other_tabs.overtaken_presses > 0
+    restart on other_tabs.overtaken_presses
 
     Window.scroll_into_view(id)
   }
 
-  if household.was_overtaken {
+  if other_tabs.overtaken_presses > 0 {
     <p id={id} class="alert warning" role="alert">
       "Another tab has just changed the family, so that didn't count. Try it again."
     </p>
