@@ -8,13 +8,13 @@ import ./rules/family { Family }
 import ./rules/forgetting
 import ./rules/house { Thing }
 import ./saving
+import ./scrolling
+import ./views/alerts { OvertakenAlert, UnsavedAlert }
 import ./views/conversation { Conversation }
 import ./views/dictionary { Dictionary }
 import ./views/family_album { FamilyAlbum }
-import ./views/overtaken_alert { OvertakenAlert }
 import ./views/stage { Stage }
 import ./views/talk_bar { TalkBar }
-import ./views/unsaved_warning { UnsavedWarning }
 import ./wording
 
 // Every change to the family goes through household.stet, so the claims below miss none.
@@ -64,6 +64,9 @@ claim before celebration.consider(_, _) {
 // One function decides when the pet cheers.
 claim never uses acting.cheer except [play.earned_cheer]
 
+// One table decides what comes into view.
+claim never uses Window.scroll_into_view except [scrolling.show]
+
 view Page() {
   var picked = Thing.kibble
 
@@ -77,8 +80,8 @@ view Page() {
         "The pets that were last saved here couldn't be read."
       </p>
     }
-    <OvertakenAlert id="overtaken"/>
-    <UnsavedWarning id="unsaved"/>
+    <OvertakenAlert sight={:overtaken}/>
+    <UnsavedAlert sight={:unsaved}/>
     <section class="play" aria-label="Play">
       <Stage picked={edit @picked}/>
       <Conversation picked={@picked}/>

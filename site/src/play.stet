@@ -11,6 +11,7 @@ import ./rules/errands
 import ./rules/family { Family }
 import ./rules/house { Scene, Thing }
 import ./rules/note { Note }
+import ./scrolling
 import ./wording { quoted, score_text }
 
 pub var caption: Text = ""
@@ -138,27 +139,28 @@ pub fn send_fetching(words: List<Text>) {
 
 fn luck() -> u32 { u32(Random.below(1 << 32)) }
 
-// On a phone the house is off the top of the screen, and a dialog that's closing would pull the
-// page back to the dictionary.
-action show_house(moves_focus: Bool = false) {
-  restart if running
-
-  await next_draw()
-  if moves_focus { Window.focus("conversation") }
-  Window.scroll_into_view("house")
-}
-
+// This scrolls, as putting right and hatching do, since on a phone the house is off the screen.
 pub fn invite_question(word: Text) {
   next = next_question(household.entries, [word])
   perform("{household.name} looks for a good example.", [], next)
-  show_house()
+  scrolling.show(:house)
 }
 
 pub fn put_right(word: Text, note: Note) {
   example = next_example(word, note) else panic("only a note that has an example is gone through")
   news = "{household.name} looks for an example that will help."
   perform(with_score(news, word, note), [], example)
-  show_house(moves_focus: true)
+  focus_conversation()
+  scrolling.show(:house)
+}
+
+// This waits for the word's page to close, since that hands the focus back to the dictionary.
+// Focusing scrolls too, so call it before `scrolling.show`.
+action focus_conversation() {
+  restart if running
+
+  await next_draw()
+  Window.focus("conversation")
 }
 
 // It's none once the word is understood.
@@ -306,7 +308,7 @@ pub fn hatch() {
   household.hatch() catch Overtaken(_) { return move_on_anyway() }
   beats = acting.hatching(parent, household.visiting, household.occasions)
   perform("The egg is wobbling…", beats, :nothing)
-  show_house()
+  scrolling.show(:house)
 }
 
 pub fn visit(pet: Size) {

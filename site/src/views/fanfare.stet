@@ -1,6 +1,7 @@
 // The stars and the banner. They keep to a space of their own, so that they cover no button.
 import icons { Icon }
 import ../celebration
+import ../scrolling { Sight }
 
 // Where each star ends up, in hundredths of that space, and its size in tenths of the text's.
 const stars: List<(Int, Int, Int)> = [
@@ -9,7 +10,10 @@ const stars: List<(Int, Int, Int)> = [
   (96, 79, 15),
 ]
 
-pub type Place = house | page
+pub table Place | sight: Sight {
+  house         | :fanfare
+  page          | :fanfare_on_page
+}
 
 pub view Fanfare(place: Place, is_in_front: Bool = true) {
   // The latest celebration to begin anywhere else. If it moves here, it isn't news any more.
@@ -30,11 +34,11 @@ pub view Fanfare(place: Place, is_in_front: Bool = true) {
     restart on celebration.count
 
     @last_shown = @showing
-    if @is_news { Window.scroll_into_view("fanfare-{place.name}") }
+    if @is_news { scrolling.show(place.sight) }
   }
 
   // A screen reader only announces what's added to a status that's already there.
-  <div id="fanfare-{place.name}" class="on-{place.name}" role="status">
+  <div id={place.sight.id} class="on-{place.name}" role="status">
     if @showing is some(sentence) {
       <div class="fanfare" class.news={@is_news} aria-hidden={not @is_news} key={celebration.count}>
         <Stars/>

@@ -6,8 +6,9 @@ import ../rules/house { Scene, Thing }
 import ../rules/meaning { Meaning }
 import ../rules/note { Doing, Note }
 import ../saving
+import ../scrolling { Sight }
+import ./alerts { UnsavedAlert }
 import ./score { Score }
-import ./unsaved_warning { UnsavedWarning }
 import ./verdict { Verdict }
 
 // Unlike a note, this may have nothing in it.
@@ -39,15 +40,12 @@ pub view NoteForm(word: Text, guess: Meaning, on.put_right: Note) {
     if meant is not none { show_score() }
   }
 
-  // The score and any warning come last, so that they win if there isn't room for all of the
-  // verdict too.
-  action show_score() {
-    restart if running
+  fn show_score() {
+    scrolling.show(:verdict)
+    scrolling.show(:score)
 
-    await next_draw()
-    Window.scroll_into_view("verdict")
-    Window.scroll_into_view("note-score")
-    if saving.unsaved_presses > 0 { Window.scroll_into_view("unsaved-on-page") }
+    // Saving the same note again changes nothing, so the warning wouldn't ask for itself.
+    if saving.unsaved_presses > 0 { scrolling.show(:unsaved_on_page) }
   }
 
   fn submit() {
@@ -101,8 +99,8 @@ pub view NoteForm(word: Text, guess: Meaning, on.put_right: Note) {
   </form>
 
   // It's beside the score, so that a press can bring both into view.
-  <UnsavedWarning id="unsaved-on-page"/>
-  <div id="note-score" role="status"><Score word={word} guess={guess}/></div>
+  <UnsavedAlert sight={:unsaved_on_page}/>
+  <div id={Sight.score.id} role="status"><Score word={word} guess={guess}/></div>
   if @note is some(note) {
     <Verdict note={note} guess={guess} on.settle={keep(value)} on.put_right={on.put_right(note)}/>
   }

@@ -6,13 +6,14 @@ import ../art/things { Drawing }
 import ../household
 import ../play
 import ../rules/house { Thing }
+import ../scrolling { Sight }
 import ./dictionary
 import ./fanfare { Fanfare }
 
 const rug = (480, 656)
 
 pub view Stage(edit picked: Thing) {
-  <div class="stage" id="house">
+  <div class="stage" id={Sight.house.id}>
     <Fanfare place={:house} is_in_front={not dictionary.is_page_open}/>
     <svg viewBox="0 0 {rooms.width} {rooms.height}" role="group" aria-label="The house">
       <Scenery/>

@@ -3,12 +3,13 @@ import ../art/things { Picture }
 import ../household
 import ../rules/meaning { Meaning }
 import ../rules/note { Mistake, Note, full_score, note_for }
+import ../scrolling { Sight }
 import ../wording { meaning_text }
 
 pub view Verdict(note: Note, guess: Meaning, on.settle: Note, on.put_right) {
   live nearest = note.nearest()
 
-  <div class="verdict" id="verdict" tabindex="-1">
+  <div class="verdict" id={Sight.verdict.id} tabindex="-1">
     for mistake in Mistake.all {
       examples = note.examples_of(mistake, guess)
       if not examples.is_empty() {

@@ -11,10 +11,10 @@ import ../rules/guess { Clue, agrees }
 import ../rules/meaning { Meaning }
 import ../rules/phrase { read_phrase }
 import ../wording { loss_text, meaning_text, occasion_text, quoted }
+import ./alerts { OvertakenAlert }
 import ./dictionary { Pictures }
 import ./fanfare { Fanfare }
 import ./note_form { NoteForm }
-import ./overtaken_alert { OvertakenAlert }
 import ./talk_bar
 
 pub view WordPage(entry: Entry, on.close, on.rename: Text) {
@@ -25,7 +25,7 @@ pub view WordPage(entry: Entry, on.close, on.rename: Text) {
         <Icon name={icons.x}/>
       </button>
     </header>
-    <OvertakenAlert id="overtaken-on-page"/>
+    <OvertakenAlert sight={:overtaken_on_page}/>
     <section>
       <p class="belief">
         "{household.name} {if entry.is_sure() { "is sure" } else { "thinks" }} it means "
