@@ -2,7 +2,6 @@
 import ./household
 import ./narration
 import ./rules/breakthrough { breakthrough }
-import ./rules/diary { Entry }
 import ./rules/family { Family, pet_name }
 import ./rules/meaning { Meaning }
 
@@ -35,7 +34,7 @@ pub fn consider(phrase: [Text], before: Family) -> Text? {
 action show(word: Text) {
   restart if running
 
-  entry = entry_for(word) else panic("the pet that's out knows this word")
+  entry = household.entry_for(word) else panic("the pet that's out knows this word")
   @current = Celebration { pet: household.visiting, word, guess: entry.guess() }
   @count += 1
   await sleep(showing_time)
@@ -51,9 +50,7 @@ task end_early {
 
 fn is_still_true(it: Celebration) -> Bool {
   it.pet == household.visiting
-    and entry_for(it.word)?.guess() == it.guess
+    and household.entry_for(it.word)?.guess() == it.guess
     and household.note_on(it.word) is some(note)
     and note.is_understood(it.guess)
 }
-
-fn entry_for(word: Text) -> Entry? { household.entries.first_where(entry => entry.word == word) }

@@ -15,10 +15,11 @@ pub live entries = diary.dictionary(@occasions)
 pub live notes = saving.family.notes
 
 pub fn note_on(word: Text) -> Note? { @notes.get(word) }
+pub fn entry_for(word: Text) -> Entry? { diary.entry_in(@entries, word) }
 
 // The entries for those of the words that the pet knows.
 pub fn known(words: [Text]) -> List<Entry> {
-  without_repeats(words).filter_map(word => diary.look_up(@occasions, word))
+  without_repeats(words).filter_map(word => entry_for(word))
 }
 
 pub fn hear(occasion: Occasion) { change(it => it.hear(occasion)) }

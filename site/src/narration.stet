@@ -1,5 +1,5 @@
 // The sentences under the house, which say what has just happened.
-import ./rules/diary { Entry }
+import ./rules/diary { Entry, entry_in }
 import ./rules/errands { Wish }
 import ./rules/guess { Clue, agrees, has_grounds }
 import ./rules/house { Thing }
@@ -16,12 +16,12 @@ pub fn greeting(name: Str, word_count: Int) -> Text {
 
 // Reports on the first of the words whose guess has changed, or else on the first that's known.
 pub fn progress(name: Str, words: [Text], before: [Entry], after: [Entry]) -> Text {
-  used = words.filter_map(word => entry_for(word, after))
-  changed = used.find_where(entry => entry_for(entry.word, before)?.guess() != entry.guess())
+  used = words.filter_map(word => entry_in(after, word))
+  changed = used.find_where(entry => entry_in(before, entry.word)?.guess() != entry.guess())
   entry = used.get(changed else 0) else return "{name} blinks."
   (word, guess) = (quoted([entry.word]), meaning_text(entry.guess()))
 
-  earlier = entry_for(entry.word, before)
+  earlier = entry_in(before, entry.word)
     else return "A new word! {name} supposes that {word} means {guess}."
   if entry.is_sure() and not earlier.is_sure() {
     return "Aha! {name} is now sure that {word} means {guess}."
@@ -63,8 +63,4 @@ pub fn reaction_text(name: Str, wish: Wish, offered: Thing) -> Text {
     :near_enough => "{name} was hoping for the {wish.scene.thing.label}, but did ask for {quoted(wish.phrase())}. The {offered.label} it is."
     :refused(word) => "{name} doesn't think that the {offered.label} is {quoted([word])}."
   }
-}
-
-fn entry_for(word: Text, entries: [Entry]) -> Entry? {
-  entries.first_where(entry => entry.word == word)
 }

@@ -6,7 +6,7 @@ import ./narration
 import ./other_tabs { Overtaken }
 import ./prompt { Prompt, next_question, word_by_word }
 import ./rules/correcting { helpful_example }
-import ./rules/diary { Entry, Occasion, has_heard, look_up }
+import ./rules/diary { Entry, Occasion, has_heard }
 import ./rules/errands
 import ./rules/family { Family }
 import ./rules/house { Scene, Thing }
@@ -173,7 +173,7 @@ fn with_score(news: Text, word: Text, note: Note) -> Text {
 }
 
 fn noted_entry(word: Text) -> Entry {
-  look_up(household.occasions, word) else panic("the pet that's out knows this word")
+  household.entry_for(word) else panic("the pet that's out knows this word")
 }
 
 // Returns false if it's overtaken, so that the form can keep its ticks for another try.

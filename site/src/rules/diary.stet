@@ -123,6 +123,11 @@ pub fn dictionary(diary: [Occasion]) -> List<Entry> {
   vocabulary(diary).filter_map(word => look_up(diary, word))
 }
 
+// Finds a word in a dictionary that has already been worked out.
+pub fn entry_in(entries: [Entry], word: Text) -> Entry? {
+  entries.first_where(entry => entry.word == word)
+}
+
 // No guess comes from nowhere: the diary has an occasion when the word was used for something that
 // the guess fits.
 pub proof fn guesses_point_to_occasions(diary: [Occasion], word: Text) {

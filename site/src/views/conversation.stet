@@ -26,7 +26,7 @@ pub view Conversation(picked: Thing) {
       </IsThis>
       :putting_right(scene, word, _) => <IsThis word={word} scene={scene}>
         "We're going through your note. "
-        for entry in household.known([word]) key entry.word {
+        if household.entry_for(word) is some(entry) {
           <Score word={word} guess={entry.guess()}/>
         }
       </IsThis>

@@ -9,12 +9,12 @@ import ./word_page { WordPage }
 
 // The word that's under the pointer, whose things are lit up in the house.
 var hovered: Text? = none
-pub live spotlight = household.entries.first_where(entry => entry.word == @hovered)?.guess()
+pub live spotlight = household.entry_for(try @hovered)?.guess()
 
 pub fn clear_spotlight() { @hovered = none }
 
 var opened: Text? = none
-live open_entry = household.entries.first_where(entry => entry.word == @opened)
+live open_entry = household.entry_for(try @opened)
 pub live is_page_open = @open_entry is not none
 
 pub view Dictionary() {

@@ -98,7 +98,7 @@ action ask_to_forget(occasion: Int) {
   changes_seen = other_tabs.changes
   lost = words_resting_on(household.occasions, occasion)
   noted = household.saved.notes_resting_on(occasion)
-  if not lost.is_empty() or not noted.is_empty() {
+  if not lost.is_empty() {
     detail = loss_text(household.name, noted)
     if not await dialog.confirm(
       "Forget {quoted(lost)}?",
