@@ -68,13 +68,13 @@ action perform(caption: Text, beats: List<Beat>, next: Prompt) {
 }
 
 // Drops whatever the pet was doing or asking, which may no longer make sense.
-fn start_afresh(caption: Text) {
+fn start_afresh(caption: Text, cheer: List<Beat> = []) {
   claim perform called
   claim before perform(_, beats, next) {
-    beats.is_empty() and last next_question returned asked and asked == next
+    beats == cheer and last next_question returned asked and asked == next
   }
 
-  perform(caption, [], next_question(household.entries, []))
+  perform(caption, cheer, next_question(household.entries, []))
 }
 
 // Another tab may have changed anything, even which pet is out. This also runs after any press that
@@ -274,26 +274,19 @@ pub fn dismiss() {
 }
 
 pub fn forget(occasion: Int) {
-  // Like `start_afresh`, this drops whatever the pet was doing or asking. But it may cheer first.
-  claim perform called
-  claim before perform(_, beats, _) {
-    beats.is_empty() or (last earned_cheer returned earned and earned == beats)
-  }
-
-  claim before perform(_, _, next) { last next_question returned asked and asked == next }
+  claim start_afresh called
 
   before = copy household.saved
   household.forget(occasion) catch Overtaken(_) { return move_on_anyway() }
   cheer = earned_cheer(before.pet().diary[occasion].words, before)
-  next = next_question(household.entries, [])
-  perform("{household.name} has forgotten all about that.", cheer, next)
+  start_afresh("{household.name} has forgotten all about that.", cheer)
 }
 
 pub type RenameOutcome = renamed | spelling_taken | overtaken
 
 // Unless the word is renamed, the pet carries on, and the form keeps its text for another try.
 pub fn rename(from: Text, to: Text) -> RenameOutcome {
-  claim if result == :renamed { start_afresh called }
+  claim if result == :renamed { start_afresh(cheer: []) called }
 
   is_renamed = household.rename(from, to) catch Overtaken(_) { return :overtaken }
   if not is_renamed { return :spelling_taken }
@@ -312,14 +305,14 @@ pub fn hatch() {
 }
 
 pub fn visit(pet: Size) {
-  claim start_afresh called
+  claim start_afresh(cheer: []) called
 
   household.visit(pet) catch Overtaken(_) { return move_on_anyway() }
   say_hello()
 }
 
 pub fn start_over() {
-  claim start_afresh called
+  claim start_afresh(cheer: []) called
 
   household.start_over()
   say_hello()
