@@ -1,35 +1,14 @@
 // The proofs are about the diary. These check that it gets just what the person saw and answered.
-import test_tabs { BrowserTab, css, open_tab, wait }
-import ./playing { fetch, give, guesses, held, open_with, pet_says, question, saved_family, teach }
-import ./rules/diary { Occasion }
+import test_tabs { css, open_tab, wait }
+import ./page_steps {
+  answer, example_shown, fetch, give, guesses, held, open_with, pet_says, question, saved_family,
+  teach,
+}
 import ./rules/family { Family }
 import ./rules/helpers { said }
-import ./rules/house { Deed, Scene, scenes }
-import ./wording { doing_text, scene_text }
+import ./rules/house { Deed, Scene }
 
 with test_tabs
-
-// Reads the example from the question, and expects the picture and the pet to show the same one.
-pub fn example_shown(tab: BrowserTab, phrase: Str) -> Scene {
-  asked = question(tab)
-  scene = scenes.first_where(scene => asked.ends_with("{doing_text(scene)}. Is this “{phrase}”?"))
-    else panic("that isn't a question about {phrase}: {asked}")
-  expect pet_says(tab).starts_with(phrase)
-  expect tab.attribute(css(".conversation .picture"), "aria-label") == scene_text(scene)
-  expect held(tab) == scene.thing.name
-  expect tab.count(css(".held .paint-{scene.thing.color.name}")) == 1
-  expect tab.count(css(".pet .antic-eat")) == if scene.deed == :feed { 1 } else { 0 }
-  expect tab.count(css(".pet .antic-play")) == if scene.deed == :play { 1 } else { 0 }
-  scene
-}
-
-// Expects the answer to add one occasion to the diary, and to change nothing else.
-pub fn answer(tab: BrowserTab, is_yes: Bool, scene: Scene, words: List<Text>) {
-  var expected = saved_family(tab)
-  expected.hear(Occasion { teacher: :you, telling: if is_yes { :yes } else { :no }, scene, words })
-  tab.click(if is_yes { "Yes" } else { "No" })
-  expect saved_family(tab) == expected
-}
 
 test "honest answers about what's on the screen teach the meaning that was intended" {
   (verb, deed, intended) = each(

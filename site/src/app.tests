@@ -1,8 +1,8 @@
 import json
 import test_tabs { css, open_blank_tab, open_tab, role, wait }
-import ./playing {
+import ./page_steps {
   banner, caption, card_scores, guesses, held, noted_dinner, open_with, page_score, question,
-  saved_family, teach, teach_dinner, words, write_note,
+  saved_family, start_over, teach, teach_dinner, words, write_note,
 }
 import ./rules/family { Family }
 import ./rules/helpers { foods, said }
@@ -219,9 +219,7 @@ test "a family that an earlier version saved is carried on, until Start over wip
   tab.reload()
   expect saved_family(tab) == family and words(tab) == ["wug", "nom"]
 
-  tab.click("Family")
-  tab.click("Start over")
-  tab.click("Say goodbye")
+  start_over(tab)
   tab.reload()
   expect words(tab).is_empty() and tab.stored(:local, "family") == json.encode(Family())
 }

@@ -1,9 +1,9 @@
-import json
 import test_tabs { BrowserTab, css, open_tab, role, wait }
 import ./games { Move, Tally, make }
-import ./playing {
-  banner, caption, card_scores, fetch, guesses, is_in_view, noted_dinner, open_with, page_score,
-  pet_says, question, saved_family, teach, write_note,
+import ./page_steps {
+  banner, card_scores, fetch, guesses, is_cheering_for, is_in_view, is_quiet, last_forget,
+  noted_dinner, noted_kibble, open_with, page_score, pet_says, question, save_unheard, saved_family,
+  start_over, submit_spelling, teach, write_note,
 }
 import ./rules/family { pet_name }
 import ./rules/helpers { foods, said, things_shaped }
@@ -14,35 +14,19 @@ with test_tabs
 
 const dinner_praise = "Understood! Pip takes “nom” to mean eating any food, just as you do."
 
-fn is_cheering(tab: BrowserTab, word: Str) -> Bool {
-  pet_says(tab) == "{word}!" and tab.count(css(".pet .antic-cheer")) == 1
-}
-
-fn is_quiet(tab: BrowserTab) -> Bool { tab.count(css(".banner, .sparkle")) == 0 }
-
-// One more food would get "nom" understood.
-fn one_lesson_short() -> BrowserTab {
-  tab = open_tab("/")
-  teach(tab, "nom", "Feed", "blue bowl of kibble")
-  write_note(tab, "nom", foods, "only eating")
-  expect page_score(tab) == "Agrees on 14 of 24" and is_quiet(tab)
-  tab.click("Close")
-  tab
-}
-
 fn feed_apple(tab: BrowserTab) {
   teach(tab, "nom", "Feed", "red apple")
   expect banner(tab) == dinner_praise
 }
 
 test "a lesson that gets a word understood is celebrated, and the next one isn't" {
-  tab = one_lesson_short()
+  tab = noted_kibble()
   var expected = saved_family(tab)
   expected.hear(said("nom", :feed, :red_apple))
   feed_apple(tab)
   expect tab.count(css(".stage .sparkle")) > 10 and tab.is_focused("Feed")
   wait(2.5s)
-  expect is_cheering(tab, "nom") and banner(tab) == dinner_praise
+  expect is_cheering_for(tab, "nom") and banner(tab) == dinner_praise
   wait(2.4s)
   expect is_quiet(tab) and saved_family(tab) == expected
   expect tab.texts(css(".grounds")) == ["From 2 occasions ›"]
@@ -50,14 +34,14 @@ test "a lesson that gets a word understood is celebrated, and the next one isn't
   teach(tab, "nom", "Feed", "green cup of milk")
   expect card_scores(tab) == ["Understood"] and is_quiet(tab)
   wait(2.5s)
-  expect not is_cheering(tab, "nom")
+  expect not is_cheering_for(tab, "nom")
 }
 
 test "an answer is celebrated, and then the pet goes on asking" {
   tab = open_with(noted_dinner())
   expect question(tab) == "Pip nibbles the yellow cup of cocoa. Is this “nom”?"
   tab.click("Yes")
-  expect banner(tab) == dinner_praise and is_cheering(tab, "nom")
+  expect banner(tab) == dinner_praise and is_cheering_for(tab, "nom")
   expect question(tab) == "Pip holds up the blue bowl of kibble. Is this “nom”?" and is_quiet(tab)
   expect tab.texts(css(".entry .badge")) == ["Understood", "1 of 7 ideas"]
 }
@@ -80,7 +64,7 @@ test "two words that are understood at once get one celebration, for the first i
   expect card_scores(tab) == ["Understood", "Understood"]
   expect banner(tab) == "Understood! Pip takes “dax” to mean any ball, just as you do."
   wait(2.5s)
-  expect is_cheering(tab, "dax")
+  expect is_cheering_for(tab, "dax")
   wait(2.4s)
   expect is_quiet(tab)
 }
@@ -98,26 +82,27 @@ test "a verdict on a fetch is celebrated, and any words that are left are still 
 
   tab.click("Yes")
   expect banner(tab) == "Understood! Pip takes “zib” to mean any ball, just as you do."
-  expect is_cheering(tab, "zib")
+  expect is_cheering_for(tab, "zib")
   if is_word_by_word {
     expect question(tab) == "Pip holds up the blue ball. Is this “wug”?"
   }
 }
 
 test "another tab's press isn't celebrated, and nor is reloading, renaming, hatching or visiting" {
-  tab = one_lesson_short()
+  tab = noted_kibble()
   other = open_tab("/")
   feed_apple(tab)
   expect card_scores(other) == ["Understood"] and is_quiet(other)
   wait(2.5s)
-  expect not is_cheering(other, "nom")
+  expect not is_cheering_for(other, "nom")
   wait(2.5s)
 
   tab.reload()
   expect is_quiet(tab)
   tab.click(role(:button, "nom"))
-  tab.type("New spelling", "grub")
-  for button in ["Rename", "Close", "Family", "Hatch an egg", "Play with Pip", "Pip's dictionary"] {
+  submit_spelling(tab, "grub")
+  expect is_quiet(tab) and is_quiet(other)
+  for button in ["Close", "Family", "Hatch an egg", "Play with Pip", "Pip's dictionary"] {
     tab.click(button)
     expect is_quiet(tab) and is_quiet(other)
   }
@@ -126,10 +111,10 @@ test "another tab's press isn't celebrated, and nor is reloading, renaming, hatc
 }
 
 test "an overtaken lesson earns nothing, even if the other tab got the word understood" {
-  tab = one_lesson_short()
+  tab = noted_kibble()
   var family = saved_family(tab)
   family.hear(said("nom", :feed, :red_apple))
-  tab.store(:unsent, "family", json.encode(family), is_heard: false)
+  save_unheard(tab, family)
   teach(tab, "nom", "Feed", "red apple")
   expect tab.has_text(role(:alert), "didn't count") and card_scores(tab) == ["Understood"]
   expect is_quiet(tab)
@@ -138,28 +123,22 @@ test "an overtaken lesson earns nothing, even if the other tab got the word unde
 type Change = slip | remove_note | rename | hatch | start_over
 
 test "a banner goes as soon as it isn't true, whichever tab made it so, and doesn't come back" {
-  tab = one_lesson_short()
+  tab = noted_kibble()
   other = if each(false, true) { open_tab("/") } else { tab }
   feed_apple(tab)
   change = each(Change.all)
   if change is :remove_note | :rename { other.click(role(:button, "nom")) }
-  if change is :hatch | :start_over { other.click("Family") }
   match change {
     :slip => teach(other, "nom", "Point", "red apple")
     :remove_note => other.click("Remove note")
-    :rename => {
-      other.type("New spelling", "grub")
-      other.click("Rename")
-    }
+    :rename => submit_spelling(other, "grub")
     :hatch => {
+      other.click("Family")
       other.click("Hatch an egg")
       expect is_quiet(tab)
       other.click("Play with Pip")
     }
-    :start_over => {
-      other.click("Start over")
-      other.click("Say goodbye")
-    }
+    :start_over => start_over(other)
   }
 
   expect is_quiet(tab)
@@ -190,7 +169,7 @@ test "over the house, it comes into view, and even the longest banner covers no 
 
 // A test sees only how an animation ends. The burst leaves each star tilted, which widens its box.
 test "the stars burst, unless motion is reduced" {
-  tab = one_lesson_short()
+  tab = noted_kibble()
   feed_apple(tab)
   tilted = tab.bounding_boxes(css(".sparkle"))
   tab.set_reduced_motion(true)
@@ -211,34 +190,32 @@ fn announced(tab: BrowserTab) -> List<Text> {
     .filter(it => it.contains("Understood!"))
 }
 
-const last_forget = ".occasions li:last-child button"
-
 test "a word that has slipped is celebrated again, on its page, when the slip is forgotten" {
-  tab = one_lesson_short()
+  tab = noted_kibble()
   feed_apple(tab)
   teach(tab, "nom", "Feed", "green cup of milk")
   teach(tab, "nom", "Point", "red apple")
   expect guesses(tab) == ["any food"] and card_scores(tab) == ["Agrees on 16 of 24"]
   tab.click(role(:button, "nom"))
-  tab.click(css(last_forget))
-  expect is_on_page(tab) and announced(tab) == [dinner_praise] and is_cheering(tab, "nom")
+  tab.click(last_forget)
+  expect is_on_page(tab) and announced(tab) == [dinner_praise] and is_cheering_for(tab, "nom")
   expect tab.count(css(".occasions li")) == 3
   expect question(tab).ends_with("“nom”?") and is_quiet(tab)
 
-  tab.click(css(last_forget))
+  tab.click(last_forget)
   expect page_score(tab) == "Understood" and is_quiet(tab)
 }
 
 test "a Forget celebrates another word of its phrase, over the house if the page's word is lost" {
   is_lost = each(false, true)
-  tab = one_lesson_short()
+  tab = noted_kibble()
   feed_apple(tab)
   if not is_lost { teach(tab, "wug", "Point", "red ball") }
   teach(tab, "wug nom", "Point", "red apple")
   tab.click(role(:button, "wug"))
-  tab.click(css(last_forget))
+  tab.click(last_forget)
   if is_lost { tab.click("Forget it") }
-  expect announced(tab) == [dinner_praise] and is_cheering(tab, "nom")
+  expect announced(tab) == [dinner_praise] and is_cheering_for(tab, "nom")
   expect is_on_page(tab) == not is_lost
 }
 
@@ -252,14 +229,14 @@ test "settling and saving are celebrated, but not for a word that was already un
   write_note(tab, "wug", Thing.all.filter(thing => thing != :red_ball), "whatever we do")
   expect page_score(tab) == "Agrees on 23 of 24" and is_quiet(tab)
   tab.click("Settle for that")
-  expect is_on_page(tab) and announced(tab) == [praise] and is_cheering(tab, "wug")
+  expect is_on_page(tab) and announced(tab) == [praise] and is_cheering_for(tab, "wug")
   wait(4.9s)
   expect is_quiet(tab) and pet_says(tab) == ""
 
   tab.click("Save note")
   expect is_quiet(tab) and pet_says(tab) == ""
   for button in ["Remove note", "All", "Save note"] { tab.click(button) }
-  expect is_on_page(tab) and announced(tab) == [praise] and is_cheering(tab, "wug")
+  expect is_on_page(tab) and announced(tab) == [praise] and is_cheering_for(tab, "wug")
   expect tab.is_focused("Save note") and saved_family(tab).pets == pets
 }
 
@@ -268,13 +245,13 @@ test "a note that's changed to the guess is celebrated, even while it's being go
   tab.click(role(:button, "nom"))
   tab.click("Put Pip right")
   write_note(tab, "nom", [:kibble, :fish, :buttons, :cactus], "whatever we do")
-  expect is_on_page(tab) and is_cheering(tab, "nom")
+  expect is_on_page(tab) and is_cheering_for(tab, "nom")
   wait(5s)
   expect tab.has_text(css(".hint"), "It's torn between")
 }
 
 test "a celebration follows a word's page as it opens and closes, and isn't announced again" {
-  tab = one_lesson_short()
+  tab = noted_kibble()
   feed_apple(tab)
   expect announced(tab) == [dinner_praise]
   tab.click(role(:button, "nom"))
@@ -292,10 +269,10 @@ test "a celebration follows a word's page as it opens and closes, and isn't anno
 }
 
 test "an overtaken Forget, Save note or Settle earns nothing until it's pressed again" {
-  button = each(css(last_forget), Text("Save note"), Text("Settle for that"))
+  button = each(last_forget, Text("Save note"), Text("Settle for that"))
   var family = noted_dinner()
   family.hear(said("nom", :feed, :red_apple))
-  if button == css(last_forget) {
+  if button == last_forget {
     family.hear(said("nom", :point, :red_apple))
   } else {
     family.set_note("nom", Note { things: foods.filter(it => it != :milk), doing: :eating })
@@ -305,7 +282,7 @@ test "an overtaken Forget, Save note or Settle earns nothing until it's pressed 
   tab.click(role(:button, "nom"))
   if button == "Save note" { tab.click(role(:checkbox, "green cup of milk")) }
   family.hear(said("wug", :point, :red_ball))
-  tab.store(:unsent, "family", json.encode(family), is_heard: false)
+  save_unheard(tab, family)
   tab.click(button)
   expect tab.has_text(role(:alert), "didn't count") and is_quiet(tab)
   tab.click(button)
@@ -325,7 +302,7 @@ test "on a long page, it comes into view and covers no button, and none moves wh
   tab = open_with(family)
   tab.resize(width, height)
   tab.click(role(:button, word))
-  tab.click(css(last_forget))
+  tab.click(last_forget)
   expect is_in_view(tab, css(".banner"), height) and covers_none(tab, "dialog :is(button, input)")
   expect not tab.overflows_horizontally(css("dialog"))
   buttons = tab.bounding_boxes(css("dialog button"))
@@ -390,12 +367,12 @@ test "whatever happens, just the presses that turn a card to Understood are cele
 }
 
 test "on a phone, it comes into view after a Forget that had to be confirmed" {
-  tab = one_lesson_short()
+  tab = noted_kibble()
   tab.resize(390, 500)
   feed_apple(tab)
   teach(tab, "wug nom", "Point", "red apple")
   tab.click(role(:button, each("nom", "wug")))
-  tab.click(css(last_forget))
+  tab.click(last_forget)
   tab.click("Forget it")
   wait(1s)
   expect announced(tab) == [dinner_praise] and is_in_view(tab, css(".banner"), 500)

@@ -1,14 +1,14 @@
 // When the pet is pleased with an answer. celebration.tests has its cheers for "Understood".
-import test_tabs { BrowserTab, css, open_tab, wait }
-import ./playing { caption, fetch, guesses, open_with, pet_says, question, saved_family, teach }
+import test_tabs { css, open_tab, wait }
+import ./page_steps {
+  caption, fetch, guesses, is_cheering, open_with, pet_says, question, saved_family, teach,
+}
 import ./rules/diary { look_up }
 import ./rules/family { Family }
 import ./rules/helpers { said }
 import ./rules/house { Scene }
 
 with test_tabs
-
-fn is_cheering(tab: BrowserTab) -> Bool { tab.count(css(".pet .antic-cheer")) > 0 }
 
 test "a pet that's sure cheers a yes to its fetch, but not a no that it outvotes" {
   is_yes = each(true, false)

@@ -1,6 +1,6 @@
 // Generated games, and a plain tally of what each pet has heard in them.
 import test_tabs { BrowserTab, css, role, wait }
-import ./playing { fetch, give, teach, write_note }
+import ./page_steps { fetch, give, submit_spelling, teach, write_note }
 import ./rules/family { pet_name }
 import ./rules/helpers { things_shaped }
 import ./rules/house { Shape, Thing }
@@ -118,8 +118,7 @@ fn forget(tab: BrowserTab, word: Text, is_latest: Bool, edit tally: Tally) {
 fn rename(tab: BrowserTab, from: Text, to: Text, edit tally: Tally) {
   if not tally.known().has(from) { return }
   tab.click(role(:button, from))
-  tab.type("New spelling", to)
-  tab.click("Rename")
+  submit_spelling(tab, to)
 
   is_taken = from != to and tally.pets.any(heard => heard.has(to))
   expect tab.is_visible(css("dialog form [role=alert]")) == is_taken

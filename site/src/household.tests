@@ -3,9 +3,9 @@
 import json
 import test_tabs { BrowserTab, css, open_tab, role, wait }
 import ./games { Move, Tally, make }
-import ./playing {
-  caption, card_scores, is_in_view, noted_dinner, open_with, question, saved_family, teach,
-  teach_dinner, words, write_note,
+import ./page_steps {
+  caption, card_scores, first_forget, is_in_view, noted_dinner, open_with, question, save_unheard,
+  saved_family, submit_spelling, teach, teach_dinner, words, write_note,
 }
 import ./rules/helpers { foods, said }
 import ./rules/house { Thing }
@@ -26,10 +26,6 @@ fn on_screen() -> Family {
   family
 }
 
-fn save_unheard(tab: BrowserTab, family: Family) {
-  tab.store(:unsent, "family", json.encode(family), is_heard: false)
-}
-
 const apology = "Another tab has just changed the family, so that didn't count. Try it again."
 
 test "Forget, in a tab that's behind, doesn't take another word's only lesson" {
@@ -38,7 +34,7 @@ test "Forget, in a tab that's behind, doesn't take another word's only lesson" {
   tab.click(role(:button, "wug"))
   family.forget(0)
   save_unheard(tab, family)
-  tab.click(css(".occasions li:first-child button"))
+  tab.click(first_forget)
   expect diary.has_heard(saved_family(tab).pet().diary, "nom")
 }
 
@@ -71,8 +67,7 @@ test "a wish outlasts a renaming that a note has overtaken, but not a lesson tha
 
   tab.click(role(:button, "nom"))
   save_unheard(tab, noted_dinner())
-  tab.type("New spelling", "grub")
-  tab.click("Rename")
+  submit_spelling(tab, "grub")
   tab.click("Close")
   expect tab.texts(role(:alert)) == [apology]
   expect question(tab) == "Pip is hungry, and asks for “nom”."
@@ -128,7 +123,7 @@ fn get_ready(press: Press, tab: BrowserTab) -> Text {
     }
     :forget => {
       tab.click(role(:button, "wug"))
-      css(".occasions li:first-child button")
+      first_forget
     }
     :forget_word => {
       tab.click(role(:button, "nom"))
@@ -252,11 +247,7 @@ test "the warning comes into view for each press that isn't saved, and not only 
   tab.resize(width, height)
   tab.set_storage_full(true)
   if each(false, true) { teach(tab, "gorp", "Point", "red boot") }
-  if press is some(it) {
-    tab.click(get_ready(it, tab))
-  } else {
-    for button in ["Family", "Start over", "Say goodbye"] { tab.click(button) }
-  }
+  if press is some(it) { tab.click(get_ready(it, tab)) } else { page_steps.start_over(tab) }
 
   wait(1s)
   expect_warning_in_view(tab, height)
@@ -323,8 +314,7 @@ test "on a phone, the warning leaves a score, a banner and a refused spelling in
     tab.click("Save note")
   }
 
-  tab.type("New spelling", "dax")
-  tab.click("Rename")
+  submit_spelling(tab, "dax")
   expect is_in_view(tab, css("dialog form [role=alert]"), 480)
   tab.click("Close")
   teach(tab, "nom", "Feed", "red apple")
@@ -339,7 +329,7 @@ test "Start over is warned of if a reload would bring back an earlier version's 
   tab.set_storage_full(true)
   for button in ["Family", "Play with Pip"] { tab.click(button) }
   expect not is_warned(tab)
-  for button in ["Start over", "Say goodbye"] { tab.click(button) }
+  page_steps.start_over(tab)
   expect is_warned(tab)
   tab.set_storage_full(false)
   teach(tab, "zib", "Point", "red ball")

@@ -1,6 +1,9 @@
 // Each way that a pet can speak, cut short by each way of taking its word away.
 import test_tabs { BrowserTab, css, open_tab, role, wait }
-import ./playing { fetch, give, open_with, pet_says, teach, words_spoken, write_note }
+import ./page_steps {
+  fetch, first_forget, give, open_with, pet_says, start_over, submit_spelling, teach, words_spoken,
+  write_note,
+}
 import ./rules/family { Family }
 import ./rules/helpers { said }
 
@@ -70,21 +73,12 @@ fn start(speech: Speech, tab: BrowserTab) {
 type Loss = visit_parent | forget | rename | start_over
 
 fn cause(loss: Loss, tab: BrowserTab) {
-  tab.click(if loss is :forget | :rename { role(:button, "wug") } else { "Family" })
+  if loss is :forget | :rename { tab.click(role(:button, "wug")) }
   match loss {
-    :visit_parent => tab.click("Play with Pip")
-    :forget => {
-      tab.click(css(".occasions li:first-child button"))
-      tab.click("Forget it")
-    }
-    :rename => {
-      tab.type("New spelling", "quack")
-      tab.click("Rename")
-    }
-    :start_over => {
-      tab.click("Start over")
-      tab.click("Say goodbye")
-    }
+    :visit_parent => for button in ["Family", "Play with Pip"] { tab.click(button) }
+    :forget => for button in [first_forget, "Forget it"] { tab.click(button) }
+    :rename => submit_spelling(tab, "quack")
+    :start_over => start_over(tab)
   }
 }
 

@@ -1,5 +1,5 @@
-import test_tabs { BrowserTab, css, open_tab, role, wait }
-import ./playing {
+import test_tabs { BrowserTab, css, open_tab, wait }
+import ./page_steps {
   caption, fetch, give, guesses, held, pet_says, question, teach, teach_dinner, words,
 }
 

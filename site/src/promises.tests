@@ -1,8 +1,7 @@
 // The brief's rules, checked on the whole page rather than on one function.
-import json
-import test_tabs { BrowserTab, css, open_tab, wait }
+import test_tabs { css, open_tab, wait }
 import ./games { Move, Tally, make }
-import ./playing { guesses, open_with, teach_dinner, words, words_spoken }
+import ./page_steps { guesses, hatch, open_with, save_heard, teach_dinner, words, words_spoken }
 import ./rules/diary { Occasion }
 import ./rules/family { Family, pet_name }
 import ./rules/helpers { said }
@@ -88,10 +87,10 @@ test "a pet with a hundred words and a long diary still learns, and still has ba
   }
 
   tab = open_tab("/")
-  tab.store(:unsent, "family", json.encode(family))
+  save_heard(tab, family)
   teach_dinner(tab)
   expect guesses(tab).size == 101 and guesses(tab)[0] == "anything in a blue bowl"
-  playing.hatch(tab)
+  hatch(tab)
   expect tab.texts(css(".pet-button")) == ["Pip The first 101 words", "Moss Pip's baby 101 words"]
 }
 

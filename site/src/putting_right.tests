@@ -1,8 +1,8 @@
 import test_tabs { BrowserTab, css, open_tab, role, wait }
-import ./answers { answer, example_shown }
-import ./playing {
-  banner, caption, card_scores, guesses, hatch, is_in_view, noted_dinner, open_with, pet_says,
-  question, saved_family, teach_dinner, page_score, teach, write_note,
+import ./page_steps {
+  answer, banner, caption, card_scores, example_shown, first_forget, guesses, hatch,
+  is_cheering_for, is_in_view, noted_dinner, open_with, page_score, question, saved_family,
+  submit_spelling, teach, teach_dinner, write_note,
 }
 import ./rules/helpers { foods, things_shaped }
 import ./rules/house { Scene }
@@ -33,7 +33,7 @@ fn answer_truly(tab: BrowserTab, word: Text, is_meant: fn(Scene) -> Bool) -> Int
     answers += 1
   }
 
-  expect pet_says(tab) == "{word}!" and tab.count(css(".pet .antic-cheer")) == 1
+  expect is_cheering_for(tab, word)
   answers
 }
 
@@ -130,11 +130,8 @@ test "going through a note ends when the note or the pet changes, in either tab"
     }
     :remove_note => other.click("Remove note")
     :lesson => teach(other, "wug", "Point", "red ball")
-    :rename => {
-      other.type("New spelling", "grub")
-      other.click("Rename")
-    }
-    :forget => other.click(css(".occasions li:first-child button"))
+    :rename => submit_spelling(other, "grub")
+    :forget => other.click(first_forget)
     :hatch => hatch(other)
   }
 

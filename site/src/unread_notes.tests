@@ -1,8 +1,8 @@
 // A pet can't read notes, so it carries on as if they weren't being written.
-import json
 import test_tabs { BrowserTab, css, open_tab, role, wait }
-import ./playing {
-  fetch, held, noted_dinner, open_with, pet_says, question, saved_family, teach, write_note,
+import ./page_steps {
+  caption, fetch, held, is_cheering, is_cheering_for, noted_dinner, open_with, pet_says, question,
+  save_heard, save_unheard, saved_family, teach, write_note,
 }
 import ./rules/helpers { said }
 
@@ -56,9 +56,9 @@ test "a note that's celebrated gets a cheer, and then the pet is just as it was"
   wait(5s)
   (strip, bubble, thing) = doings(tab)
   write_note(tab, "nom", [:kibble, :fish, :buttons, :cactus], "whatever we do")
-  expect doings(tab) == (strip, "nom!", thing) and tab.count(css(".pet .antic-cheer")) == 1
+  expect doings(tab) == (strip, "nom!", thing) and is_cheering_for(tab, "nom")
   wait(2s)
-  expect doings(tab) == (strip, bubble, thing) and tab.count(css(".pet .antic-cheer")) == 0
+  expect doings(tab) == (strip, bubble, thing) and not is_cheering(tab)
 }
 
 test "an answer that a note has overtaken can be given again" {
@@ -67,7 +67,7 @@ test "an answer that a note has overtaken can be given again" {
   asked = question(tab)
   var family = saved_family(tab)
   family.set_note("nom", none)
-  tab.store(:unsent, "family", json.encode(family), is_heard: false)
+  save_unheard(tab, family)
   tab.click("Yes")
   expect saved_family(tab) == family and tab.has_text(role(:alert), "didn't count")
   expect question(tab) == asked
@@ -83,6 +83,6 @@ test "another tab's lesson still interrupts, even if it just undoes this tab's c
   var family = noted_dinner()
   if each(true, false) { family.hear(said("zib", :point, :milk)) }
   family.set_note("nom", none)
-  tab.store(:unsent, "family", json.encode(family))
-  expect playing.caption(tab).starts_with("Pip is pleased to see you")
+  save_heard(tab, family)
+  expect caption(tab).starts_with("Pip is pleased to see you")
 }

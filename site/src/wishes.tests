@@ -1,6 +1,6 @@
 // While a wish waits, the person has to be able to see the things, and to read the buttons.
 import test_tabs { BrowserTab, css, open_tab, wait }
-import ./playing { caption, give, held, open_with, pet_says, question, teach, write_note }
+import ./page_steps { caption, give, held, open_with, pet_says, question, teach, write_note }
 import ./rules/family { Family }
 import ./rules/helpers { said }
 import ./rules/house { Thing }

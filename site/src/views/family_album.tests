@@ -1,7 +1,7 @@
 import test_tabs { css, open_tab, role, wait }
-import ../playing {
-  caption, fetch, guesses, hatch, noted_dinner, open_with, pet_says, question, teach, teach_dinner,
-  words,
+import ../page_steps {
+  caption, fetch, guesses, hatch, noted_dinner, open_with, pet_says, question, start_over, teach,
+  teach_dinner, words,
 }
 import ../rules/family { Family }
 import ../rules/helpers { said, things_shaped }
@@ -155,8 +155,7 @@ test "starting over needs a yes" {
   tab.click("Start over")
   tab.click("Cancel")
   expect tab.count(css(".pet-button")) == 2
-  tab.click("Start over")
-  tab.click("Say goodbye")
+  start_over(tab)
   expect tab.texts(css(".pet-button")) == ["Pip The first 0 words"]
 }
 

@@ -1,8 +1,7 @@
-import json
 import test_tabs { BrowserTab, css, open_tab, role }
-import ../playing {
-  card_scores, guesses, hatch, noted_dinner, open_with, page_score, question, saved_family, teach,
-  teach_dinner, write_note,
+import ../page_steps {
+  card_scores, guesses, hatch, noted_dinner, open_with, page_score, question, save_unheard,
+  saved_family, start_over, submit_spelling, teach, teach_dinner, write_note,
 }
 import ../rules/helpers { foods, things_shaped }
 
@@ -80,8 +79,7 @@ test "a note follows a renaming, and lasts while any pet knows the word" {
   teach(tab, "dax", "Point", "red ball")
   write_note(tab, "dax", things_shaped(:ball), "whatever we do")
   expect page_score(tab) == "Agrees on 21 of 24"
-  tab.type("New spelling", "zib")
-  tab.click("Rename")
+  submit_spelling(tab, "zib")
   expect page_score(tab) == "Agrees on 21 of 24" and ticked(tab) == things_shaped(:ball)
   tab.click("Close")
   teach(tab, "dax", "Point", "red ball")
@@ -114,9 +112,7 @@ test "a word that the family has lost comes back with no note" {
   if each(true, false) {
     forget_only_lesson(tab, "dax")
   } else {
-    tab.click("Family")
-    tab.click("Start over")
-    tab.click("Say goodbye")
+    start_over(tab)
     tab.click("Pip's dictionary")
   }
 
@@ -138,7 +134,7 @@ test "an overtaken save keeps the ticks, so that it can be tried again" {
   tab.click(role(:button, "nom"))
   tab.click("All")
   family.set_note("nom", none)
-  tab.store(:unsent, "family", json.encode(family), is_heard: false)
+  save_unheard(tab, family)
   tab.click("Save note")
   expect saved_family(tab) == family and tab.is_visible("Not saved yet.")
   tab.click("Save note")

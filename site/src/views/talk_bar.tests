@@ -1,16 +1,11 @@
-import json
-import test_tabs { BrowserTab, css, open_tab, role }
-import ../playing { caption, guesses, page_score, saved_family, teach, words, write_note }
+import test_tabs { css, open_tab, role }
+import ../page_steps {
+  caption, guesses, page_score, rename, save_unheard, saved_family, submit_spelling, teach, words,
+  write_note,
+}
 import ../rules/helpers { foods, said }
 
 with test_tabs
-
-fn rename(tab: BrowserTab, from: Str, to: Str) {
-  tab.click(role(:button, from))
-  tab.type("New spelling", to)
-  tab.click("Rename")
-  tab.click("Close")
-}
 
 test "punctuation separates words, and a symbol counts as a letter" {
   tab = open_tab("/")
@@ -36,8 +31,7 @@ test "a word can be renamed to its own spelling, which keeps its note and respel
   tab = open_tab("/")
   teach(tab, "NOM, dax", "Feed", "blue bowl of kibble")
   write_note(tab, "nom", foods, "only eating")
-  tab.type("New spelling", "Nom!")
-  tab.click("Rename")
+  submit_spelling(tab, "Nom!")
   expect not tab.is_visible(role(:alert)) and page_score(tab) == "Agrees on 14 of 24"
   tab.click("Close")
   expect caption(tab) == "It's “nom” from now on. That's all the same to Pip."
@@ -49,7 +43,7 @@ test "an overtaken renaming leaves the box alone, and so does another tab's" {
   teach(tab, "nom", "Feed", "blue bowl of kibble")
   var family = saved_family(tab)
   family.hear(said("wug", :point, :red_ball))
-  tab.store(:unsent, "family", json.encode(family), is_heard: false)
+  save_unheard(tab, family)
   rename(tab, "nom", "grub")
   expect words(tab) == ["wug", "nom"] and tab.value("Your words") == "nom"
   other.reload()

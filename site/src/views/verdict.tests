@@ -1,5 +1,5 @@
 import test_tabs { BrowserTab, css, open_tab, role }
-import ../playing {
+import ../page_steps {
   is_in_view, noted_dinner, open_with, page_score, saved_family, teach, write_note,
 }
 import ../rules/family { Family }

@@ -1,8 +1,8 @@
-import json
 import test_tabs { BrowserTab, css, open_tab, role, wait }
-import ../playing {
-  caption, card_scores, guesses, hatch, open_with, pet_says, question, saved_family, teach,
-  teach_dinner, words, write_note,
+import ../page_steps {
+  caption, card_scores, first_forget, guesses, hatch, last_forget, noted_kibble, open_with,
+  pet_says, question, save_heard, save_unheard, saved_family, submit_spelling, teach, teach_dinner,
+  words, write_note,
 }
 import ../rules/family { Family }
 import ../rules/helpers { foods, said, told }
@@ -163,15 +163,13 @@ test "resting on a word lights up its things in the house" {
   expect tab.count(css(".faded")) == 0
 }
 
-const last_forget = ".occasions li:last-child button"
-
 test "forgetting a slip puts the guess back" {
   tab = open_tab("/")
   teach(tab, "nom", "Point", "green bear")
   teach_dinner(tab)
   expect guesses(tab) == ["anything at all"]
   tab.click(role(:button, "nom"))
-  tab.double_click(css(".occasions li:first-child button"))
+  tab.double_click(first_forget)
   expect guesses(tab) == ["anything in a blue bowl"] and tab.count(css(".occasions li")) == 2
 }
 
@@ -183,7 +181,7 @@ test "what a baby forgets, its parent still knows" {
   teach(tab, "wug", "Point", "green ball")
   tab.click("Moss's dictionary")
   tab.click(role(:button, "wug"))
-  tab.click(css(last_forget))
+  tab.click(last_forget)
   tab.click("Close")
   expect guesses(tab) == ["any red ball", "anything in a blue bowl"]
 
@@ -197,22 +195,14 @@ test "it asks before losing a word altogether, and the page doesn't come back" {
   tab = open_tab("/")
   teach(tab, "wug", "Point", "red ball")
   tab.click(role(:button, "wug"))
-  tab.click(css(last_forget))
+  tab.click(last_forget)
   tab.click("Cancel")
   expect words(tab) == ["wug"]
-  tab.click(css(last_forget))
+  tab.click(last_forget)
   tab.click("Forget it")
   expect words(tab).is_empty() and question(tab) == "" and pet_says(tab) == ""
   teach(tab, "wug", "Point", "red ball")
   expect not tab.is_visible(css(".belief"))
-}
-
-fn noted_kibble() -> BrowserTab {
-  tab = open_tab("/")
-  teach(tab, "nom", "Feed", "blue bowl of kibble")
-  write_note(tab, "nom", foods, "only eating")
-  tab.click("Close")
-  tab
 }
 
 fn confirmation(tab: BrowserTab) -> Text { tab.texts(css("[role=alertdialog] p")).join("") }
@@ -284,7 +274,7 @@ test "the notes that a Forget removes are just those that it has named first" {
 
   tab = open_with(family)
   tab.click(role(:button, "wug"))
-  tab.click(css(".occasions li:first-child button"))
+  tab.click(first_forget)
   warning = confirmation(tab)
   if tab.is_visible("Forget it") { tab.click("Forget it") }
   gone = phrase.filter(word => family.notes.has(word) and not saved_family(tab).notes.has(word))
@@ -299,7 +289,7 @@ test "a note that's saved while the confirmation is open isn't lost unannounced"
   tab.click(role(:button, "nom"))
   tab.click("Forget")
   family.set_note("nom", Note { things: foods, doing: :eating })
-  tab.store(:unsent, "family", json.encode(family), is_heard: each(true, false))
+  if each(true, false) { save_heard(tab, family) } else { save_unheard(tab, family) }
   tab.click("Forget it")
   expect saved_family(tab) == family
   tab.click("Forget")
@@ -312,7 +302,7 @@ test "a confirmation that another tab has overtaken forgets nothing else" {
   teach(first, "nom", "Feed", "red apple")
   for tab in [first, second] {
     tab.click(role(:button, "wug"))
-    tab.click(css(last_forget))
+    tab.click(last_forget)
   }
 
   first.click("Forget it")
@@ -325,8 +315,7 @@ test "a renamed word means what it did, and the pet asks the same question with 
   teach_dinner(tab)
   asked = question(tab)
   tab.click(role(:button, "nom"))
-  tab.type("New spelling", "Grub")
-  tab.click("Rename")
+  submit_spelling(tab, "Grub")
   expect tab.texts(css("dialog h2")) == ["grub"]
   tab.click("Close")
   expect words(tab) == ["grub"] and guesses(tab) == ["anything in a blue bowl"]
@@ -342,8 +331,7 @@ test "a word can't be renamed to nothing, to two words, or to one that's taken" 
     ("a b", "One word, please."),
     ("WUG", "The family already has a word “wug”."),
   ] {
-    tab.type("New spelling", spelling)
-    tab.click("Rename")
+    submit_spelling(tab, spelling)
     expect tab.texts(role(:alert)) == [advice]
   }
 
@@ -358,12 +346,10 @@ test "Rename reaches the pets that aren't out, and keeps clear of their words" {
   tab.click("Play with Pip")
   tab.click("Pip's dictionary")
   tab.click(role(:button, "nom"))
-  tab.type("New spelling", "wug")
-  tab.click("Rename")
+  submit_spelling(tab, "wug")
   expect tab.texts(role(:alert)) == ["The family already has a word “wug”."]
 
-  tab.type("New spelling", "Grub!")
-  tab.click("Rename")
+  submit_spelling(tab, "Grub!")
   tab.click("Close")
   tab.click("Family")
   expect tab.texts(css(".shared-word"))
