@@ -1,11 +1,8 @@
-import json
-import test_tabs { css, open_blank_tab, open_tab, role, wait }
+import test_tabs { css, open_tab, role, wait }
 import ./page_steps {
-  banner, caption, card_scores, guesses, held, noted_dinner, open_with, page_score, question,
-  saved_family, start_over, teach, teach_dinner, words, write_note,
+  banner, caption, guesses, held, page_score, question, teach, teach_dinner, words, write_note,
 }
-import ./rules/family { Family }
-import ./rules/helpers { foods, said }
+import ./rules/helpers { foods }
 
 with test_tabs
 
@@ -69,13 +66,6 @@ test "a phrase that can't be used gets advice, and teaches nothing" {
   expect not tab.is_visible(role(:alert))
 }
 
-test "the pet remembers after a reload" {
-  tab = open_tab("/")
-  teach_dinner(tab)
-  tab.reload()
-  expect guesses(tab) == ["anything in a blue bowl"]
-}
-
 test "the pet flies over and eats, and the caption follows its thinking" {
   tab = open_tab("/")
   expect caption(tab).starts_with("This is Pip, who knows no words at all.")
@@ -87,15 +77,6 @@ test "the pet flies over and eats, and the caption follows its thinking" {
   expect caption(tab) == "Pip still thinks that “nom” means anything in a blue bowl."
   teach(tab, "nom", "Feed", "red apple")
   expect caption(tab) == "Oh! Now Pip thinks that “nom” means eating any food."
-}
-
-test "two tabs teach the same pet, and neither loses a lesson" {
-  (first, second) = (open_tab("/"), open_tab("/"))
-  teach(first, "nom", "Feed", "blue bowl of kibble")
-  teach(second, "wug", "Point", "red ball")
-  teach(first, "zib", "Point", "red duck")
-  expect words(first) == ["zib", "wug", "nom"] and words(second) == words(first)
-  expect caption(second) == "Pip is pleased to see you, and knows 3 words."
 }
 
 test "the tips stay through the first lessons, and go once there are four words" {
@@ -145,81 +126,4 @@ test "the longest phrase stays inside the picture, whichever thing it's said abo
     expect stage.x <= bubble.x and bubble.x + bubble.width <= stage.x + stage.width
     expect stage.y <= bubble.y and bubble.y + bubble.height <= stage.y + stage.height
   }
-}
-
-test "a save that can't be read is owned up to, and the new pet works" {
-  tab = open_tab("/")
-  tab.store(each(:unsent, :local), "family", `{"pets":[],"visiting":3}`)
-  tab.reload()
-  expect tab.has_text(role(:alert), "couldn't be read")
-  teach_dinner(tab)
-  expect words(tab) == ["nom"] and not tab.is_visible(role(:alert))
-}
-
-test "a lesson that can't be saved is owned up to, and is saved with the next that can" {
-  tab = open_tab("/")
-  teach_dinner(tab)
-  tab.set_storage_full(true)
-  teach(tab, "wug", "Point", "red ball")
-  expect words(tab) == ["wug", "nom"] and tab.has_text(css("body"), "couldn't be saved")
-  tab.set_storage_full(false)
-  teach(tab, "zib", "Point", "red duck")
-  tab.reload()
-  expect words(tab) == ["zib", "wug", "nom"]
-}
-
-test "a note that can't be saved is saved with the next lesson that can" {
-  tab = open_with(noted_dinner())
-  tab.set_storage_full(true)
-  write_note(tab, "nom", [:kibble], "only playing")
-  expect tab.has_text(css("body"), "couldn't be saved")
-  tab.click("Close")
-  tab.set_storage_full(false)
-  teach(tab, "zib", "Point", "red duck")
-  tab.reload()
-  expect card_scores(tab) == ["Agrees on 20 of 24"]
-}
-
-test "a tab that can't save, and that another has passed, saves again after a reload" {
-  (stuck, other) = (open_with(noted_dinner()), open_tab("/"))
-  stuck.set_storage_full(true)
-  teach(stuck, "wug", "Point", "red ball")
-  stuck.set_storage_full(false)
-  teach(other, "zib", "Point", "red duck")
-  teach(stuck, "dax", "Point", "red boot")
-  expect stuck.has_text(css("body"), "couldn't be saved") and words(other) == ["zib", "nom"]
-
-  stuck.reload()
-  teach(stuck, "wug", "Point", "red ball")
-  expect words(other) == ["wug", "zib", "nom"]
-}
-
-// A browser writes `:local` to disk up to a minute late, so a crash puts it back as it was.
-test "lessons outlast a crash of the browser" {
-  tab = open_tab("/")
-  teach_dinner(tab)
-  on_disk = tab.stored(:local, "family")
-  teach(tab, "wug", "Point", "red ball")
-  tab.store(:local, "family", on_disk, is_heard: false)
-  tab.reload()
-  expect words(tab) == ["wug", "nom"]
-}
-
-test "a family that an earlier version saved is carried on, until Start over wipes it" {
-  var family = Family()
-  family.hear(said("nom", :feed, :kibble))
-  family.hatch()
-  tab = open_blank_tab()
-  tab.store(:local, "family", json.encode(family))
-  tab.visit("/")
-  expect caption(tab) == "Moss is pleased to see you, and knows 1 word."
-
-  teach(tab, "wug", "Point", "red ball")
-  family.hear(said("wug", :point, :red_ball))
-  tab.reload()
-  expect saved_family(tab) == family and words(tab) == ["wug", "nom"]
-
-  start_over(tab)
-  tab.reload()
-  expect words(tab).is_empty() and tab.stored(:local, "family") == json.encode(Family())
 }

@@ -177,3 +177,84 @@ pub fn is_in_view(tab: BrowserTab, target: Str, height: Int) -> Bool {
   box = tab.bounding_box(target)
   box.y > top - 1.0 and box.y + box.height < bottom + 1.0
 }
+
+pub fn is_warned(tab: BrowserTab) -> Bool { tab.has_text(css("body"), "couldn't be saved") }
+
+// A word's page has a warning of its own, since it covers the rest.
+pub fn expect_warning_in_view(tab: BrowserTab, height: Int) {
+  front = if tab.count(css("dialog")) > 0 { "dialog" } else { "main >" }
+  warning = css("{front} .unsaved[role=alert]")
+  expect is_warned(tab) and not tab.is_visible("Dismiss") and tab.count(css(".unsaved button")) == 0
+  expect tab.has_text(warning, "make room") and is_in_view(tab, warning, height)
+
+  space = tab.bounding_box(warning)
+  buttons = tab.bounding_boxes(css("{front} * :is(button, [role=button], input, select)"))
+  expect buttons.all(button => not button.overlaps(space))
+}
+
+// The presses that save. Start over is left out, since no other tab can overtake it.
+pub type Press =
+  | lesson
+  | answer
+  | forget
+  | forget_word
+  | rename
+  | hatch
+  | visit
+  | save_note
+  | remove_note
+  | settle
+
+// Pip is out, and is asking about "nom". Its baby Moss has the same words.
+pub fn ready_for_any_press() -> Family {
+  var family = Family()
+  family.hear(said("dax", :point, :milk))
+  family.hear(said("wug", :point, :red_ball))
+  family.hear(said("nom", :feed, :kibble))
+  family.hear(said("wug", :point, :green_ball))
+  family.hatch()
+  family.visit(0)
+  family.set_note("dax", Note { things: [:milk, :red_boot], doing: :eating })
+  family
+}
+
+// Gets as far as the button that saves, and returns it.
+pub fn get_ready(press: Press, tab: BrowserTab) -> Text {
+  match press {
+    :lesson => {
+      tab.type("Your words", "gorp")
+      "Feed"
+    }
+    :answer => {
+      _ = question(tab)
+      "No"
+    }
+    :forget => {
+      tab.click(role(:button, "wug"))
+      first_forget
+    }
+    :forget_word => {
+      tab.click(role(:button, "nom"))
+      tab.click("Forget")
+      "Forget it"
+    }
+    :rename => {
+      tab.click(role(:button, "nom"))
+      tab.type("New spelling", "yum")
+      "Rename"
+    }
+    :save_note | :remove_note => {
+      tab.click(role(:button, "dax"))
+      tab.click("only playing")
+      if press == :save_note { "Save note" } else { "Remove note" }
+    }
+    :settle => {
+      tab.click(role(:button, "dax"))
+      "Settle for that"
+    }
+    :hatch | :visit => {
+      tab.click("Family")
+      if press == :hatch { "Hatch an egg" } else { "Play with Moss" }
+    }
+  }
+}

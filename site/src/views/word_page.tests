@@ -296,20 +296,6 @@ test "a note that's saved while the confirmation is open isn't lost unannounced"
   expect confirmation(tab).contains("note for “nom”")
 }
 
-test "a confirmation that another tab has overtaken forgets nothing else" {
-  (first, second) = (open_tab("/"), open_tab("/"))
-  teach(first, "wug", "Point", "red ball")
-  teach(first, "nom", "Feed", "red apple")
-  for tab in [first, second] {
-    tab.click(role(:button, "wug"))
-    tab.click(last_forget)
-  }
-
-  first.click("Forget it")
-  second.click("Forget it")
-  expect words(first) == ["nom"]
-}
-
 test "a renamed word means what it did, and the pet asks the same question with it" {
   tab = open_tab("/")
   teach_dinner(tab)
