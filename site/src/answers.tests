@@ -1,8 +1,7 @@
 // The proofs are about the diary. These check that it gets just what the person saw and answered.
-import test_tabs { css, open_tab, wait }
+import test_tabs { css, open_tab }
 import ./page_steps {
-  answer, example_shown, fetch, give, guesses, held, open_with, pet_says, question, saved_family,
-  teach,
+  answer, example_shown, fetch, guesses, open_with, question, saved_family, teach,
 }
 import ./rules/family { Family }
 import ./rules/helpers { said }
@@ -49,16 +48,4 @@ test "a verdict on a fetch is about what was brought, and a no goes through ever
     expect example_shown(tab, word) == brought
     answer(tab, word != "zib", brought, [word])
   }
-}
-
-test "a hungry pet eats its gift, and learns nothing from it" {
-  var family = Family()
-  family.hear(said("yum", :feed, :red_apple))
-  tab = open_with(family)
-  tab.click("What do you want?")
-  expect question(tab) == "Pip is hungry, and asks for “yum”."
-  give(tab, "red apple")
-  wait(2s)
-  expect held(tab) == "red_apple" and tab.count(css(".pet .antic-eat")) == 1
-  expect pet_says(tab) == "yum ♥" and saved_family(tab) == family
 }

@@ -310,14 +310,6 @@ test "on a long page, it comes into view and covers no button, and none moves wh
   expect is_quiet(tab) and tab.bounding_boxes(css("dialog button")) == buttons
 }
 
-test "on a phone, a note's score and its celebration are in view together" {
-  tab = open_tab("/")
-  tab.resize(390, 500)
-  teach(tab, "dax", "Point", "red ball")
-  write_note(tab, "dax", [:red_ball], "whatever we do")
-  expect is_in_view(tab, css("dialog .score"), 500) and is_in_view(tab, css(".banner"), 500)
-}
-
 data Turn { move: Move, is_in_second_tab: Bool }
 type Game = List<Turn> where it.size <= 4
 

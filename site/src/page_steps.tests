@@ -40,6 +40,19 @@ pub fn teach_dinner(tab: BrowserTab) {
   teach(tab, "nom", "Feed", "blue bowl of fish")
 }
 
+// Leaves "wug" tied between any ball and anything at all.
+pub fn teach_ball(tab: BrowserTab) {
+  teach(tab, "wug", "Point", "red ball")
+  teach(tab, "wug", "Point", "green ball")
+}
+
+pub fn teach_red_and_ball(tab: BrowserTab) {
+  teach_ball(tab)
+  teach(tab, "zib", "Point", "red bear")
+  teach(tab, "zib", "Point", "red apple")
+  teach(tab, "zib", "Point", "red boot")
+}
+
 // Dinner, with a note that it meant eating food.
 pub fn noted_dinner() -> Family {
   var family = Family()

@@ -1,14 +1,22 @@
-import test_tabs { BrowserTab, css, open_tab, wait }
+import test_tabs { css, open_tab, wait }
 import ./page_steps {
-  caption, fetch, give, guesses, held, pet_says, question, teach, teach_dinner, words,
+  caption, fetch, guesses, held, pet_says, question, teach, teach_ball, teach_dinner,
+  teach_red_and_ball, words,
 }
 
 with test_tabs
 
-// Leaves "wug" tied between any ball and anything at all.
-fn teach_ball(tab: BrowserTab) {
-  teach(tab, "wug", "Point", "red ball")
-  teach(tab, "wug", "Point", "green ball")
+test "the pet flies over and eats, and the caption follows its thinking" {
+  tab = open_tab("/")
+  expect caption(tab).starts_with("This is Pip, who knows no words at all.")
+  teach(tab, "nom", "Feed", "blue bowl of kibble")
+  expect caption(tab) == "A new word! Pip supposes that “nom” means anything in a blue bowl."
+  wait(1s)
+  expect held(tab) == "kibble" and tab.texts(css(".heard")) == ["nom"]
+  teach(tab, "nom", "Feed", "blue bowl of fish")
+  expect caption(tab) == "Pip still thinks that “nom” means anything in a blue bowl."
+  teach(tab, "nom", "Feed", "red apple")
+  expect caption(tab) == "Oh! Now Pip thinks that “nom” means eating any food."
 }
 
 test "torn between two meanings, the pet holds up a thing that only one of them fits" {
@@ -73,13 +81,6 @@ test "a question goes when a lesson or another tab settles it" {
   expect question(first) == "" and question(second) == ""
 }
 
-fn teach_red_and_ball(tab: BrowserTab) {
-  teach_ball(tab)
-  teach(tab, "zib", "Point", "red bear")
-  teach(tab, "zib", "Point", "red apple")
-  teach(tab, "zib", "Point", "red boot")
-}
-
 test "sent for dinner, the pet brings another blue bowl, and learns from being told no" {
   tab = open_tab("/")
   teach_dinner(tab)
@@ -128,71 +129,4 @@ test "it owns up when no one thing fits all of the words" {
   wait(5s)
   expect tab.texts(css(".hint"))
     == ["It's the nearest it could get to anything in a blue bowl + any ball."]
-}
-
-test "a pet with no words can't ask for anything, however long it's left" {
-  tab = open_tab("/")
-  tab.click("What do you want?")
-  expect caption(tab) == "Pip wants all sorts of things, but hasn't the words yet."
-  wait(2m)
-  expect question(tab) == "" and pet_says(tab) == ""
-}
-
-test "it asks in your words, and keeps asking until it gets what they mean" {
-  tab = open_tab("/")
-  teach(tab, "quack", "Point", "yellow duck")
-  tab.click("What do you want?")
-  expect question(tab) == "Pip wants to play, and asks for “quack”." and pet_says(tab) == "quack!"
-
-  give(tab, "blue duck")
-  expect caption(tab) == "Pip doesn't think that the blue duck is “quack”."
-  expect question(tab) == "Pip wants to play, and asks for “quack”."
-  give(tab, "yellow duck")
-  expect caption(tab) == "The yellow duck! That's just what Pip wanted."
-  wait(2s)
-  expect held(tab) == "yellow_duck"
-}
-
-test "the caption and the bubble both blame the word that the gift doesn't fit" {
-  tab = open_tab("/")
-  teach_red_and_ball(tab)
-
-  // What it wishes for is luck, and only the red ball takes both words.
-  for _ in 0..40 {
-    tab.click("What do you want?")
-    if question(tab).ends_with("“wug zib”.") { break }
-  }
-
-  for (thing, word) in [("red boot", "wug"), ("blue ball", "zib")] {
-    expect question(tab) == "Pip wants to play, and asks for “wug zib”."
-    give(tab, thing)
-    expect caption(tab) == "Pip doesn't think that the {thing} is “{word}”."
-    expect pet_says(tab) == "{word}!"
-  }
-}
-
-test "it takes whatever it literally asked for" {
-  tab = open_tab("/")
-  teach(tab, "yum", "Feed", "red apple")
-  teach(tab, "yum", "Feed", "green cup of milk")
-  teach(tab, "yum", "Feed", "blue bowl of kibble")
-  teach(tab, "yum", "Feed", "red boot")
-  tab.click("What do you want?")
-  expect question(tab) == "Pip is hungry, and asks for “yum”."
-  give(tab, "green bear")
-  expect caption(tab).ends_with(", but did ask for “yum”. The green bear it is.")
-  wait(2s)
-  expect held(tab) == "green_bear"
-}
-
-test "left alone for half a minute, it speaks up by itself" {
-  tab = open_tab("/")
-  teach(tab, "quack", "Point", "yellow duck")
-  wait(1m)
-  tab.click("Later")
-  wait(20s)
-  expect question(tab) == ""
-  wait(5s)
-  expect pet_says(tab) == ""
-  expect question(tab) == "Pip wants to play, and asks for “quack”."
 }

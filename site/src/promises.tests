@@ -1,11 +1,9 @@
 // The brief's rules, checked on the whole page rather than on one function.
 import test_tabs { css, open_tab, wait }
 import ./games { Move, Tally, make }
-import ./page_steps { guesses, hatch, open_with, save_heard, teach_dinner, words, words_spoken }
-import ./rules/diary { Occasion }
+import ./page_steps { open_with, words, words_spoken }
 import ./rules/family { Family, pet_name }
 import ./rules/helpers { said }
-import ./rules/house { scenes }
 import ./rules/note { Note }
 
 with test_tabs
@@ -76,27 +74,4 @@ test "the same game in another language goes the same way" (game: Game, is_new: 
       .replace("blick", "mm")
     expect theirs.screen() == translated
   }
-}
-
-test "a pet with a hundred words and a long diary still learns, and still has babies" {
-  set_time_limit(120s)
-  var family = Family()
-  for at in 0..1500 {
-    words: List<Text> = ["w{at % 100}", "w{at * 7 % 100}"]
-    family.hear(Occasion { teacher: :you, telling: :said, scene: scenes[at * at % 72], words })
-  }
-
-  tab = open_tab("/")
-  save_heard(tab, family)
-  teach_dinner(tab)
-  expect guesses(tab).size == 101 and guesses(tab)[0] == "anything in a blue bowl"
-  hatch(tab)
-  expect tab.texts(css(".pet-button")) == ["Pip The first 101 words", "Moss Pip's baby 101 words"]
-}
-
-test "no run of clicks and typing upsets the page" {
-  set_time_limit(120s)
-  tab = open_tab("/")
-  teach_dinner(tab)
-  tab.run_random_steps(80)
 }

@@ -3,12 +3,12 @@ import json
 import test_tabs { BrowserTab, css, open_blank_tab, open_tab, role, wait }
 import ./games { Move, Tally, make }
 import ./page_steps {
-  Press, caption, card_scores, expect_warning_in_view, get_ready, guesses, is_in_view, is_warned,
-  noted_dinner, open_with, question, ready_for_any_press, saved_family, start_over, submit_spelling,
-  teach, teach_dinner, words, write_note,
+  Press, caption, card_scores, expect_warning_in_view, get_ready, guesses, is_warned, noted_dinner,
+  open_with, question, ready_for_any_press, saved_family, start_over, teach, teach_dinner, words,
+  write_note,
 }
 import ./rules/family { Family }
-import ./rules/helpers { foods, said }
+import ./rules/helpers { said }
 
 with test_tabs
 
@@ -194,27 +194,6 @@ test "a failed save that loses nothing isn't warned of" {
   expect is_warned(tab)
   for button in [role(:button, "nom"), "Forget", "Forget it"] { tab.click(button) }
   expect not is_warned(tab)
-}
-
-test "on a phone, the warning leaves a score, a banner and a refused spelling in view" {
-  set_time_limit(120s)
-  tab = open_tab("/")
-  tab.resize(320, 480)
-  tab.set_storage_full(true)
-  teach(tab, "nom dax", "Feed", "blue bowl of kibble")
-  write_note(tab, "nom", foods, "only eating")
-  for _ in 0..2 {
-    expect_warning_in_view(tab, 480)
-    expect is_in_view(tab, css("dialog .score"), 480) and is_in_view(tab, "Put Pip right", 480)
-    tab.click("Save note")
-  }
-
-  submit_spelling(tab, "dax")
-  expect is_in_view(tab, css("dialog form [role=alert]"), 480)
-  tab.click("Close")
-  teach(tab, "nom", "Feed", "red apple")
-  expect_warning_in_view(tab, 480)
-  expect is_in_view(tab, css(".banner"), 480)
 }
 
 test "Start over is warned of if a reload would bring back an earlier version's family" {

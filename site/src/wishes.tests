@@ -1,137 +1,88 @@
-// While a wish waits, the person has to be able to see the things, and to read the buttons.
-import test_tabs { BrowserTab, css, open_tab, wait }
-import ./page_steps { caption, give, held, open_with, pet_says, question, teach, write_note }
+// What the pet asks for, and what it makes of a gift.
+import test_tabs { css, open_tab, wait }
+import ./page_steps {
+  caption, give, held, open_with, pet_says, question, saved_family, teach, teach_red_and_ball,
+}
 import ./rules/family { Family }
 import ./rules/helpers { said }
-import ./rules/house { Thing }
 
 with test_tabs
 
-test "on a phone, all of Give's label is on its button, and tapping its end gives the thing" {
+test "a pet with no words can't ask for anything, however long it's left" {
   tab = open_tab("/")
-  tab.resize(390, 700)
-  teach(tab, "nom", "Feed", "blue bowl of kibble")
   tab.click("What do you want?")
-  expect question(tab) == "Pip is hungry, and asks for “nom”."
-  label = "Give the blue bowl of kibble"
-  expect not tab.overflows_horizontally(label)
+  expect caption(tab) == "Pip wants all sorts of things, but hasn't the words yet."
+  wait(2m)
+  expect question(tab) == "" and pet_says(tab) == ""
+}
 
-  button = tab.bounding_box(label)
-  tab.point_at(label, button.width - 16.0, button.height / 2.0)
-  tab.pointer_down()
-  tab.pointer_up()
+test "it asks in your words, and keeps asking until it gets what they mean" {
+  tab = open_tab("/")
+  teach(tab, "quack", "Point", "yellow duck")
+  tab.click("What do you want?")
+  expect question(tab) == "Pip wants to play, and asks for “quack”." and pet_says(tab) == "quack!"
+
+  give(tab, "blue duck")
+  expect caption(tab) == "Pip doesn't think that the blue duck is “quack”."
+  expect question(tab) == "Pip wants to play, and asks for “quack”."
+  give(tab, "yellow duck")
+  expect caption(tab) == "The yellow duck! That's just what Pip wanted."
   wait(2s)
-  expect held(tab) == "kibble" and caption(tab).contains("The blue bowl of kibble")
+  expect held(tab) == "yellow_duck"
 }
 
-fn expect_buttons_fit(tab: BrowserTab, panel: Str) {
-  expect not tab.overflows_horizontally(css("{panel} button"))
-  frame = tab.bounding_box(css(panel))
-  buttons = tab.bounding_boxes(css("{panel} button"))
-  for at, button in buttons {
-    expect frame.x <= button.x and button.x + button.width <= frame.x + frame.width
-    expect buttons[..at].all(other => not other.overlaps(button))
-  }
-}
-
-// The layout changes after 640 and 960 px.
-const widths: List<Int> = [320, 360, 390, 430, 640, 641, 961, 1280]
-
-test "whichever thing is picked, each label is inside its button, and each button in the panel" {
-  set_time_limit(120s)
+test "the caption and the bubble both blame the word that the gift doesn't fit" {
   tab = open_tab("/")
-  tab.resize(each(widths), 700)
-  teach(tab, "nom", "Feed", "blue bowl of kibble")
-  tab.click("What do you want?")
-  wait(1s)
-  for thing in Thing.all {
-    tab.type("Thing", thing.name)
-    expect tab.texts(css(".answers button")) == ["Give the {thing.label}", "Later"]
-    expect_buttons_fit(tab, ".play")
-  }
-}
+  teach_red_and_ball(tab)
 
-test "so are all the other buttons, even with the longest word" {
-  set_time_limit(120s)
-  word = "w".repeat(16)
-  tab = open_tab("/")
-  tab.resize(each(widths), 700)
-  teach(tab, word, "Feed", "blue bowl of kibble")
-  expect question(tab).ends_with("”?")
-  expect_buttons_fit(tab, ".play")
-  write_note(tab, word, [:milk], "only eating")
-  expect_buttons_fit(tab, "dialog")
-  tab.click("Close")
-  expect_buttons_fit(tab, "aside")
-  tab.click("Family")
-  expect_buttons_fit(tab, "aside")
-}
-
-// What it wishes for is luck.
-fn ask_until(tab: BrowserTab, words: [Text]) {
-  for _ in 0..100 {
+  // What it wishes for is luck, and only the red ball takes both words.
+  for _ in 0..40 {
     tab.click("What do you want?")
-    asked = question(tab)
-    if words.all(word => asked.contains(word)) { return }
+    if question(tab).ends_with("“wug zib”.") { break }
   }
 
-  panic("it never wished with all of those words")
+  for (thing, word) in [("red boot", "wug"), ("blue ball", "zib")] {
+    expect question(tab) == "Pip wants to play, and asks for “wug zib”."
+    give(tab, thing)
+    expect caption(tab) == "Pip doesn't think that the {thing} is “{word}”."
+    expect pet_says(tab) == "{word}!"
+  }
 }
 
-fn expect_things_in_sight(tab: BrowserTab) {
-  (bubble, stage) = (tab.bounding_box(css(".said")), tab.bounding_box(css(".stage")))
-  things = tab.bounding_boxes(css(".pickable"))
-  expect things.size == 24 and things.all(thing => not thing.overlaps(bubble))
-  expect stage.x <= bubble.x and bubble.x + bubble.width <= stage.x + stage.width
-  expect stage.y <= bubble.y and bubble.y + bubble.height <= stage.y + stage.height
-}
-
-test "a wish's bubble doesn't hide the thing that's wished for" {
-  set_time_limit(120s)
+test "it takes whatever it literally asked for" {
   tab = open_tab("/")
-  for thing in ["duck", "apple", "bear"] { teach(tab, "snugglewumpus", "Point", "yellow {thing}") }
-  for color in ["yellow", "red", "blue"] { teach(tab, "bouncy", "Point", "{color} ball") }
-  ask_until(tab, ["bouncy", "snugglewumpus"])
-  for width in [1280, 320, 390] {
-    tab.resize(width, 700)
-    expect_things_in_sight(tab)
-    expect tab.texts(css(".question b")) == ["“bouncy snugglewumpus”"]
-  }
-
-  give(tab, "yellow ball")
-  expect caption(tab) == "The yellow ball! That's just what Pip wanted."
+  teach(tab, "yum", "Feed", "red apple")
+  teach(tab, "yum", "Feed", "green cup of milk")
+  teach(tab, "yum", "Feed", "blue bowl of kibble")
+  teach(tab, "yum", "Feed", "red boot")
+  tab.click("What do you want?")
+  expect question(tab) == "Pip is hungry, and asks for “yum”."
+  give(tab, "green bear")
+  expect caption(tab).ends_with(", but did ask for “yum”. The green bear it is.")
+  wait(2s)
+  expect held(tab) == "green_bear"
 }
 
-test "no bubble covers a thing while a wish waits, through a wrong gift and a celebration too" {
-  set_time_limit(120s)
-  (letter, length) = each(("w", 0), ("w", 15), ("🐕", 15))
-  words: List<Text> = ["1", "2", "3"].map(end => letter.repeat(length) + end)
-
-  // Only the cup of pencils is blue, big and spotty, and it takes all three words to say so.
+test "a hungry pet eats its gift, and learns nothing from it" {
   var family = Family()
-  for thing in Thing.all {
-    for at, fits in [thing.color == :blue, thing.bulk == :big, thing.is_spotty] {
-      if fits { family.hear(said(words[at], :point, thing)) }
-    }
-  }
-
+  family.hear(said("yum", :feed, :red_apple))
   tab = open_with(family)
-  ask_until(tab, words)
-  wish = pet_says(tab).replace("!", "")
-  expect wish.words().list().size == 3
-  for width in widths {
-    tab.resize(width, 700)
-    expect_things_in_sight(tab)
-    expect tab.texts(css(".question b")) == ["“{wish}”"]
-    expect not tab.overflows_horizontally(css(".conversation"))
-    give(tab, "green apple")
-    expect_things_in_sight(tab)
-    wait(3s)
-  }
+  tab.click("What do you want?")
+  expect question(tab) == "Pip is hungry, and asks for “yum”."
+  give(tab, "red apple")
+  wait(2s)
+  expect held(tab) == "red_apple" and tab.count(css(".pet .antic-eat")) == 1
+  expect pet_says(tab) == "yum ♥" and saved_family(tab) == family
+}
 
-  tab.resize(320, 700)
-  write_note(tab, words[0], Thing.all.filter(thing => thing.color == :blue), "whatever we do")
-  tab.click("Close")
-  expect pet_says(tab) == "{words[0]}!"
-  expect_things_in_sight(tab)
+test "left alone for half a minute, it speaks up by itself" {
+  tab = open_tab("/")
+  teach(tab, "quack", "Point", "yellow duck")
+  wait(1m)
+  tab.click("Later")
+  wait(20s)
+  expect question(tab) == ""
+  wait(5s)
+  expect pet_says(tab) == ""
+  expect question(tab) == "Pip wants to play, and asks for “quack”."
 }

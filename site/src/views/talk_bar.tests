@@ -7,6 +7,25 @@ import ../rules/helpers { foods, said }
 
 with test_tabs
 
+test "by keyboard, the list picks a thing and Enter repeats the last verb" {
+  tab = open_tab("/")
+  teach(tab, "whee", "Play", "red ball")
+  tab.type("Thing", "milk")
+  tab.press_in("Your words", "enter")
+  expect guesses(tab) == ["playing with anything"]
+}
+
+test "a phrase that can't be used gets advice, and teaches nothing" {
+  tab = open_tab("/")
+  tab.click("Point")
+  expect tab.texts(role(:alert)) == ["Type a word first. Any made-up word will do."]
+  teach(tab, "a b c d e f g", "Point", "red ball")
+  expect tab.texts(role(:alert)) == ["That's a lot for small ears. Try 6 words or fewer."]
+  expect words(tab).is_empty()
+  tab.type("Your words", "a")
+  expect not tab.is_visible(role(:alert))
+}
+
 test "punctuation separates words, and a symbol counts as a letter" {
   tab = open_tab("/")
   teach(tab, "n.o.m. nom~ nom!", "Point", "red ball")

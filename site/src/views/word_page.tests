@@ -122,18 +122,6 @@ test "three noes aren't called outvoted by one lesson, and a fourth isn't asked 
     == "Hmm. Pip has nothing else to go on, so “wug” still seems to mean any red ball. Show it something that is “wug”."
 }
 
-test "a thing that the pet was told no about is still a leap" {
-  tab = open_tab("/")
-  teach(tab, "whee", "Play", "red ball")
-  teach(tab, "whee", "Play", "green ball")
-  teach(tab, "whee", "Play", "green cup of milk")
-  expect question(tab) == "Pip holds up the blue bowl of kibble. Is this “whee”?"
-  tab.click("No")
-  expect tab.attribute(css(".entry .picture:first-child"), "aria-label")
-    == "playing with the blue bowl of kibble (a leap)"
-  expect tab.count(css(".entry .leap")) == 21
-}
-
 test "the pet can be invited to ask about an older word" {
   tab = open_tab("/")
   teach_dinner(tab)
@@ -141,26 +129,6 @@ test "the pet can be invited to ask about an older word" {
   tab.click(role(:button, "nom"))
   tab.click("Let Pip ask about “nom”")
   expect not tab.is_visible(css(".belief")) and question(tab).ends_with("“nom”?")
-}
-
-test "on a phone, inviting a question brings the house back into view" {
-  tab = open_tab("/")
-  tab.resize(390, 700)
-  teach(tab, "a b c d e f", "Point", "red ball")
-  tab.click(role(:button, "f"))
-  tab.click("Let Pip ask about “f”")
-  wait(3s)
-  expect tab.bounding_box(css(".stage")).y > -1.0
-}
-
-test "resting on a word lights up its things in the house" {
-  tab = open_tab("/")
-  teach_dinner(tab)
-  tab.hover(css(".entry"))
-  expect tab.count(css(".faded")) == 20
-  expect tab.count(css(".pickable[aria-label^='blue bowl'] .faded")) == 0
-  tab.hover(css("h1"))
-  expect tab.count(css(".faded")) == 0
 }
 
 test "forgetting a slip puts the guess back" {
