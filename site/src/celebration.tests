@@ -150,7 +150,7 @@ fn covers_none(tab: BrowserTab, buttons: Str) -> Bool {
   tab.bounding_boxes(css(buttons)).all(button => not button.overlaps(space))
 }
 
-test "over the house, it comes into view, and even the longest banner covers no button" {
+test "a celebration over the house comes into view, and its longest banner covers no button" {
   set_time_limit(120s)
   (width, height) = each((320, 480), (390, 700), (700, 320), (1280, 720))
   word = "w".repeat(16)
@@ -289,7 +289,7 @@ test "an overtaken Forget, Save note or Settle earns nothing until it's pressed 
   expect banner(tab) == dinner_praise
 }
 
-test "on a long page, it comes into view and covers no button, and none moves when it goes" {
+test "a celebration on a long page comes into view, covers no button, and moves none as it goes" {
   set_time_limit(120s)
   (width, height) = each((320, 480), (390, 700), (1280, 720))
   word = "w".repeat(16)
@@ -358,7 +358,7 @@ test "whatever happens, just the presses that turn a card to Understood are cele
   }
 }
 
-test "on a phone, it comes into view after a Forget that had to be confirmed" {
+test "on a phone, a celebration comes into view after a Forget that had to be confirmed" {
   tab = noted_kibble()
   tab.resize(390, 500)
   feed_apple(tab)

@@ -29,7 +29,7 @@ test "a pet that's sure cheers a yes to its fetch, but not a no that it outvotes
   }
 }
 
-test "nor does it cheer a no to a word's only example" {
+test "a pet doesn't cheer a no to a word's only example" {
   tab = open_with(sure_of([Scene { deed: :feed, thing: :green_ball }], [], false))
   fetch(tab, "nom")
   wait(3s)

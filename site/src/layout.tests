@@ -37,7 +37,7 @@ fn expect_buttons_fit(tab: BrowserTab, panel: Str) {
   }
 }
 
-test "whichever thing is picked, each label is inside its button, and each button in the panel" {
+test "whichever thing is picked, a wish's buttons hold their labels and stay in the panel" {
   set_time_limit(120s)
   tab = open_tab("/")
   tab.resize(each(widths), 700)
@@ -51,7 +51,7 @@ test "whichever thing is picked, each label is inside its button, and each butto
   }
 }
 
-test "so are all the other buttons, even with the longest word" {
+test "even with the longest word, every panel's buttons hold their labels and stay inside it" {
   set_time_limit(120s)
   word = "w".repeat(16)
   tab = open_tab("/")

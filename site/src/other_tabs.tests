@@ -127,7 +127,7 @@ test "no press changes a family that isn't the one on the screen, and the tab ca
   expect saved_family(tab) == expected and not tab.is_visible(role(:alert))
 }
 
-test "on a phone, the message comes into view for each press that doesn't count" {
+test "on a phone, the message that a press didn't count comes into view each time" {
   set_time_limit(120s)
   press = each(Press.all)
   var family = ready_for_any_press()

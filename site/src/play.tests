@@ -33,7 +33,7 @@ test "torn between two meanings, the pet holds up a thing that only one of them 
   expect tab.texts(css(".entry .badge")) == ["Sure"]
 }
 
-test "a yes leaves the other meaning standing" {
+test "a yes to the pet's example leaves just the meaning that fits it" {
   tab = open_tab("/")
   teach_ball(tab)
   wait(5s)
@@ -41,7 +41,7 @@ test "a yes leaves the other meaning standing" {
   expect guesses(tab) == ["anything at all"]
 }
 
-test "answering its questions clears up the business of the blue bowls" {
+test "answering the pet's questions shows it that dinner isn't about blue bowls" {
   tab = open_tab("/")
   teach_dinner(tab)
   while question(tab) != "" {
@@ -92,7 +92,7 @@ test "sent for dinner, the pet brings another blue bowl, and learns from being t
   expect guesses(tab) == ["eating anything in a bowl"]
 }
 
-test "it says back only the words that it knows, and fetching teaches no new ones" {
+test "a pet says back only the words that it knows, and fetching teaches no new ones" {
   tab = open_tab("/")
   fetch(tab, "wug")
   expect caption(tab) == "Pip hasn't been taught “wug”. Point, feed or play while you say it."
@@ -121,7 +121,7 @@ test "a no to a whole phrase is pinned on the right word" {
   expect guesses(tab)[0] != "anything red" and guesses(tab)[1] == "any ball"
 }
 
-test "it owns up when no one thing fits all of the words" {
+test "a pet owns up when nothing that it could fetch fits all of the words" {
   tab = open_tab("/")
   teach_ball(tab)
   teach(tab, "nom", "Feed", "blue bowl of fish")

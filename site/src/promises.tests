@@ -52,7 +52,7 @@ test "whatever happens, the pet that's out says only words that it was taught" (
 }
 
 // Fetching and wishing are left out, since they're partly luck. errands_renamed.stet covers those.
-test "the same game in another language goes the same way" (game: Game, is_new: Bool) {
+test "any game goes the same way in another language" (game: Game, is_new: Bool) {
   set_time_limit(120s)
   (ours, theirs) = (open_tab("/"), open_tab("/", browser: "abroad"))
   var our_tally = Tally {}, their_tally = Tally {}

@@ -81,7 +81,7 @@ test "a first lesson that was quite wrong is outvoted, and stays in the diary" {
   expect not tab.is_visible(role(:button, "Put Pip right"))
 }
 
-test "the page never answers for the person, and Later ends it" {
+test "going through a note waits for the person's answer, and Later ends it" {
   tab = ball_meant_as_boots()
   wait(2m)
   expect is_going_through_note(tab)
@@ -103,7 +103,7 @@ test "answers that contradict the note count like any others, and can be outvote
   expect guesses(tab) == ["eating any food"]
 }
 
-test "once it has understood, the pet goes back to its own questions" {
+test "once a pet has been put right, it goes back to its own questions" {
   tab = open_with(noted_dinner())
   teach(tab, "wug", "Point", "red ball")
   put_right(tab, "nom", "Pip")
@@ -142,7 +142,7 @@ test "going through a note ends when the note or the pet changes, in either tab"
   }
 }
 
-test "another word's note, or the same one saved again, doesn't end it" {
+test "going through a note outlasts another word's note, and the same one saved again" {
   tab = open_with(noted_dinner())
   other = if each(false, true) { open_tab("/") } else { tab }
   teach(tab, "wug", "Point", "red ball")
@@ -155,7 +155,7 @@ test "another word's note, or the same one saved again, doesn't end it" {
   expect is_going_through_note(tab) and question(tab) == asked
 }
 
-test "on a phone, the example and the score come into view, and Tab reaches Yes" {
+test "on a phone, putting right brings the example and the score into view, and Tab reaches Yes" {
   var family = noted_dinner()
   family.set_note("nom", Note { things: things_shaped(:boot), doing: :whatever })
   tab = open_with(family)
@@ -173,7 +173,7 @@ test "on a phone, the example and the score come into view, and Tab reaches Yes"
   }
 }
 
-test "the score and the offer come into view, and the one celebration at the end can be seen" {
+test "a note's score and Put Pip right come into view, as does the one celebration at the end" {
   (width, height) = each((390, 700), (1280, 720))
   tab = open_tab("/")
   tab.resize(width, height)

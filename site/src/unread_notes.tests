@@ -76,7 +76,7 @@ test "an answer that a note has overtaken can be given again" {
   expect saved_family(tab).pet().diary.size == 4
 }
 
-test "another tab's lesson still interrupts, even if it just undoes this tab's change" {
+test "another tab's change to a diary interrupts the pet, even if it just undoes this tab's" {
   tab = open_with(noted_dinner())
   occupy(:fetching, tab)
   expect question(tab).ends_with("“wug”?")

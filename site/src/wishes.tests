@@ -16,7 +16,7 @@ test "a pet with no words can't ask for anything, however long it's left" {
   expect question(tab) == "" and pet_says(tab) == ""
 }
 
-test "it asks in your words, and keeps asking until it gets what they mean" {
+test "a pet wishes in your words, and keeps asking until it gets what they mean" {
   tab = open_tab("/")
   teach(tab, "quack", "Point", "yellow duck")
   tab.click("What do you want?")
@@ -49,7 +49,7 @@ test "the caption and the bubble both blame the word that the gift doesn't fit" 
   }
 }
 
-test "it takes whatever it literally asked for" {
+test "a pet takes whatever it literally asked for" {
   tab = open_tab("/")
   teach(tab, "yum", "Feed", "red apple")
   teach(tab, "yum", "Feed", "green cup of milk")
@@ -75,7 +75,7 @@ test "a hungry pet eats its gift, and learns nothing from it" {
   expect pet_says(tab) == "yum ♥" and saved_family(tab) == family
 }
 
-test "left alone for half a minute, it speaks up by itself" {
+test "a pet that's left alone for half a minute makes a wish by itself" {
   tab = open_tab("/")
   teach(tab, "quack", "Point", "yellow duck")
   wait(1m)

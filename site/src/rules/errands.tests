@@ -19,12 +19,12 @@ test "two words pick out what neither would alone" (luck: u32) {
   expect fetch(dictionary(red_and_ball), luck) == Scene { deed: :point, thing: :red_ball }
 }
 
-test "when nothing fits every word, it brings what fits the most" (luck: u32) {
+test "when nothing fits every word, a pet brings what fits the most" (luck: u32) {
   entries = dictionary(red_and_ball + [said("quack", :point, :blue_duck)])
   expect fetch(entries, luck) == Scene { deed: :point, thing: :red_ball }
 }
 
-test "a word for playing makes it play with what it fetches" (luck: u32) {
+test "a word for playing makes a pet play with what it fetches" (luck: u32) {
   diary = [
     said("whee", :play, :red_ball), said("whee", :play, :milk), said("wug", :point, :blue_duck),
   ]
@@ -44,7 +44,7 @@ test "a wish uses each word that helps, and no other" {
     == ["zib"]
 }
 
-test "it takes the buttons, since it did ask for a blue bowl" {
+test "a pet that has wished for a blue bowl takes the buttons" {
   wished = Wish { scene: Scene { deed: :feed, thing: :fish }, words: dictionary(dinners) }
   expect wished.react(:fish) == :just_right
   expect wished.react(:buttons) == :near_enough

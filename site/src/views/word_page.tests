@@ -159,7 +159,7 @@ test "what a baby forgets, its parent still knows" {
   expect words(tab) == ["nom"] and tab.texts(css(".grounds")) == ["From 2 occasions ›"]
 }
 
-test "it asks before losing a word altogether, and the page doesn't come back" {
+test "Forget asks before losing a word altogether, and the word's page doesn't come back" {
   tab = open_tab("/")
   teach(tab, "wug", "Point", "red ball")
   tab.click(role(:button, "wug"))
@@ -177,7 +177,7 @@ fn confirmation(tab: BrowserTab) -> Text { tab.texts(css("[role=alertdialog] p")
 
 const loses_word = "That's the only time it was said, so Pip will lose it altogether."
 
-test "it says so if a note would go too, and Cancel keeps both" {
+test "Forget says if a word's note would go with it, and Cancel keeps both" {
   tab = noted_kibble()
   before = saved_family(tab)
   tab.click(role(:button, "nom"))
@@ -190,7 +190,7 @@ test "it says so if a note would go too, and Cancel keeps both" {
   expect saved_family(tab) == Family()
 }
 
-test "it says nothing of a note that another pet's word keeps" {
+test "Forget says nothing of a note that another pet's word keeps" {
   tab = noted_kibble()
   hatch(tab)
   for button in ["Play with Pip", "Pip's dictionary", role(:button, "nom"), "Forget"] {
