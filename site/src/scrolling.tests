@@ -1,6 +1,8 @@
 // What ends up in view when several things pull the page their way.
 import test_tabs { css, open_tab, role, wait }
-import ./page_steps { expect_warning_in_view, is_in_view, submit_spelling, teach, write_note }
+import ./page_steps {
+  expect_warning_in_view, is_in_view, noted_kibble, submit_spelling, teach, write_note,
+}
 import ./rules/helpers { foods }
 
 with test_tabs
@@ -42,4 +44,20 @@ test "on a phone, the warning leaves a score, a banner and a refused spelling in
   teach(tab, "nom", "Feed", "red apple")
   expect_warning_in_view(tab, 480)
   expect is_in_view(tab, css(".banner"), 480)
+}
+
+test "in a window with no room for both, the warning wins over a score and over a banner" {
+  set_time_limit(120s)
+  tab = noted_kibble()
+  tab.resize(320, 160)
+  tab.set_storage_full(true)
+  teach(tab, "nom", "Feed", "red apple")
+  expect is_in_view(tab, css("main > .unsaved"), 160) and not is_in_view(tab, css(".banner"), 160)
+
+  // A word's page needs room for its margins too. Its note is saved unchanged, so that nothing but
+  // the score brings the warning back.
+  tab.resize(320, 200)
+  write_note(tab, "nom", foods, "only eating")
+  expect is_in_view(tab, css("dialog .unsaved"), 200)
+  expect not is_in_view(tab, css("dialog .score"), 200)
 }
